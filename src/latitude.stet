@@ -1,0 +1,150 @@
+// Latitudes, and how they're read and written.
+//
+// A latitude is a whole number of steps of 0.0000001", about 3 micrometers on the Earth. That makes
+// printing one exact, and keeps neighbors far enough apart for F64 to tell their arcs apart.
+import math { pi }
+
+pub const steps_per_second = 10_000_000
+const steps_per_minute = 60 * steps_per_second
+pub const steps_per_degree = 60 * steps_per_minute
+pub const pole = 90 * steps_per_degree
+pub const radians_per_step = pi / 2.0 / F64(pole)
+
+// The number of steps north of the equator.
+pub type Latitude = Int where -pole <= it <= pole
+
+pub table Problem | message: Str {
+  unreadable      | "expected a latitude, such as 45.5 or 45 30 0 N"
+  two_directions  | "a latitude takes a sign or N or S, but not both"
+  inner_fraction  | "only the last part of a latitude can have a fraction"
+  sixty_minutes   | "minutes must be below 60"
+  sixty_seconds   | "seconds must be below 60"
+  beyond_pole     | "a latitude must be within 90 degrees of the equator"
+}
+
+const fraction_places = 18
+const fraction_scale = 1_000_000_000_000_000_000
+
+// A typed number. `fraction` is its first 18 decimal places, which is far finer than a step.
+// `has_fraction` looks at all of them, so that nothing just past the pole is taken for the pole.
+data Number { whole: Int = 0, fraction: Int = 0, has_fraction: Bool = false }
+  where whole >= 0 and 0 <= fraction < fraction_scale and (has_fraction or fraction == 0)
+
+// A latitude as it was typed, before its ranges are checked. A part that's left out is zero.
+data Parts { is_south: Bool, degrees: Number, minutes: Number, seconds: Number }
+
+// Reads decimal degrees, or degrees and minutes with or without seconds, to the nearest step.
+pub fn parse(text: Str) -> Latitude { from_parts(read_parts(text.bytes)) }
+
+// Writes degrees, minutes and seconds, as in 45°30'15.5000000"N.
+pub fn format(latitude: Latitude) -> Text {
+  steps = latitude.abs()
+  degrees = steps / steps_per_degree
+  minutes = (steps / steps_per_minute % 60).zero_pad(2)
+  seconds = (steps / steps_per_second % 60).zero_pad(2)
+  fraction = (steps % steps_per_second).zero_pad(7)
+  hemisphere = if latitude < 0 { "S" } else { "N" }
+  "{degrees}°{minutes}'{seconds}.{fraction}\"{hemisphere}"
+}
+
+// Writes decimal degrees. Eleven places are the fewest that tell every step from the next.
+pub fn format_decimal(latitude: Latitude) -> Text {
+  "{(F64(latitude) / F64(steps_per_degree)).to_fixed(11)}°"
+}
+
+pub fn radians(latitude: Latitude) -> F64 { F64(latitude) * radians_per_step }
+
+fn from_parts(parts: Parts) -> Latitude {
+  Parts { is_south, degrees, minutes, seconds } = parts
+  if minutes.whole >= 60 { fail Problem.sixty_minutes }
+  if seconds.whole >= 60 { fail Problem.sixty_seconds }
+
+  is_whole_degree = not degrees.has_fraction and minutes.is_zero() and seconds.is_zero()
+  if degrees.whole > 90 or (degrees.whole == 90 and not is_whole_degree) {
+    fail Problem.beyond_pole
+  }
+
+  if (degrees.has_fraction and not (minutes.is_zero() and seconds.is_zero()))
+      or (minutes.has_fraction and not seconds.is_zero()) {
+    fail Problem.inner_fraction
+  }
+
+  steps = degrees.steps(steps_per_degree)
+    + minutes.steps(steps_per_minute)
+    + seconds.steps(steps_per_second)
+  if is_south { -steps } else { steps }
+}
+
+fn Number.is_zero(self) -> Bool { @whole == 0 and not @has_fraction }
+
+// Converts this many of a unit to the nearest number of steps.
+fn Number.steps(self, unit: Int) -> Int {
+  @whole * unit + Int((i128(@fraction) * unit + fraction_scale / 2) / fraction_scale)
+}
+
+const digits = ascii_set("0123456789")
+const blanks = ascii_set(" \t")
+
+// The marks that may follow each part. Seconds can't be mistaken for minutes, as in 45°15", since a
+// mark is only accepted in its own place.
+table Part | mark: Str | other_mark: Str {
+  degrees  | "°"       | "º"
+  minutes  | "'"       | "′"
+  seconds  | "\""      | "\u{2033}"
+}
+
+fn read_parts(text: [u8]) -> Parts {
+  (is_south, unsigned) = read_direction(text)
+  (degrees, after_degrees) = read_part(unsigned, :degrees)
+  if after_degrees.is_empty() {
+    return Parts { is_south, degrees, minutes: Number {}, seconds: Number {} }
+  }
+
+  (minutes, after_minutes) = read_part(skip_colon(after_degrees), :minutes)
+  if after_minutes.is_empty() {
+    return Parts { is_south, degrees, minutes, seconds: Number {} }
+  }
+
+  (seconds, after_seconds) = read_part(skip_colon(after_minutes), :seconds)
+  if not after_seconds.is_empty() { fail Problem.unreadable }
+  Parts { is_south, degrees, minutes, seconds }
+}
+
+// Returns whether the latitude is south, and the text without its sign or hemisphere.
+fn read_direction(text: [u8]) -> (Bool, [u8]) {
+  first = text.first() else fail Problem.unreadable
+  last = text[text.size - 1]
+  has_sign = first is '+' | '-'
+  has_hemisphere = last is 'N' | 'n' | 'S' | 's'
+  if has_sign and has_hemisphere { fail Problem.two_directions }
+  if has_sign { return (first == '-', text[1..]) }
+  if has_hemisphere { return (last is 'S' | 's', text[..text.size - 1]) }
+  (false, text)
+}
+
+// Reads a number, its mark if it has one, and any blanks. Returns the number and the rest.
+fn read_part(text: [u8], part: Part) -> (Number, [u8]) {
+  (number, rest) = read_number(text)
+  unmarked = rest.strip_prefix(part.mark) else rest.strip_prefix(part.other_mark) else rest
+  (number, unmarked[unmarked.skip(0, blanks)..])
+}
+
+fn skip_colon(text: [u8]) -> [u8] { text.strip_prefix(":") else text }
+
+fn read_number(text: [u8]) -> (Number, [u8]) {
+  (whole_digits, rest) = split_digits(text)
+  whole = whole_digits.parse_digits(10) else fail Problem.unreadable
+  after_point = rest.strip_prefix(".") else return (Number { whole }, rest)
+
+  (places, after_places) = split_digits(after_point)
+  kept = places.first_items(fraction_places)
+  value = kept.parse_digits(10) else fail Problem.unreadable
+  fraction = value * 10.pow(fraction_places - kept.size)
+  has_fraction = value > 0 or places[kept.size..].any(digit => digit != '0')
+  (Number { whole, fraction, has_fraction }, after_places)
+}
+
+fn split_digits(text: [u8]) -> ([u8], [u8]) {
+  end = text.skip(0, digits)
+  (text[..end], text[end..])
+}
