@@ -4,6 +4,8 @@
 // printing one exact, and keeps neighbors far enough apart for F64 to tell their arcs apart.
 import math { pi }
 
+part proofs/latitude
+
 pub const steps_per_second = 10_000_000
 const steps_per_minute = 60 * steps_per_second
 pub const steps_per_degree = 60 * steps_per_minute
@@ -38,6 +40,8 @@ pub fn parse(text: Str) -> Latitude { from_parts(read_parts(text.bytes)) }
 
 // Writes degrees, minutes and seconds, as in 45°30'15.5000000"N.
 pub fn format(latitude: Latitude) -> Text {
+  claim never panics
+
   steps = latitude.abs()
   degrees = steps / steps_per_degree
   minutes = (steps / steps_per_minute % 60).zero_pad(2)
@@ -47,6 +51,21 @@ pub fn format(latitude: Latitude) -> Text {
   "{degrees}°{minutes}'{seconds}.{fraction}\"{hemisphere}"
 }
 
+// Every latitude that's parsed, formatted and parsed again is unchanged.
+pub proof fn reads_back(latitude: Latitude) {
+  claim parse(format(latitude)) == latitude
+
+  steps = latitude.abs()
+  parts_read(
+    format(latitude).bytes,
+    latitude < 0,
+    steps / steps_per_degree,
+    steps / steps_per_minute % 60,
+    steps / steps_per_second % 60,
+    steps % steps_per_second,
+  )
+}
+
 // Writes decimal degrees. Eleven places are the fewest that tell every step from the next.
 pub fn format_decimal(latitude: Latitude) -> Text {
   "{(F64(latitude) / F64(steps_per_degree)).to_fixed(11)}°"
@@ -54,7 +73,44 @@ pub fn format_decimal(latitude: Latitude) -> Text {
 
 pub fn radians(latitude: Latitude) -> F64 { F64(latitude) * radians_per_step }
 
+// The size of the typed angle in steps, times `fraction_scale`.
+spec fn exact_steps(parts: Parts) -> Int {
+  (scaled(parts.degrees) * 3600 + scaled(parts.minutes) * 60 + scaled(parts.seconds)) * 10_000_000
+}
+
+spec fn scaled(number: Number) -> Int { number.whole * fraction_scale + number.fraction }
+
+// A fraction that's too small for `fraction` to hold still counts as more than nothing.
+spec fn upper(number: Number) -> Int {
+  number.whole * fraction_scale + max(number.fraction, if number.has_fraction { 1 } else { 0 })
+}
+
+// Minutes and seconds are below sixty, the total is within ninety degrees, and nothing but zeros
+// follows a fraction.
+spec fn is_allowed(parts: Parts) -> Bool {
+  degrees = upper(parts.degrees)
+  minutes = upper(parts.minutes)
+  seconds = upper(parts.seconds)
+  minutes < 60 * fraction_scale
+    and seconds < 60 * fraction_scale
+    and degrees * 3600 + minutes * 60 + seconds <= 90 * 3600 * fraction_scale
+    and (not parts.degrees.has_fraction or minutes + seconds == 0)
+    and (not parts.minutes.has_fraction or seconds == 0)
+}
+
 fn from_parts(parts: Parts) -> Latitude {
+  claim never panics
+  claim succeeds == is_allowed(parts)
+
+  // The result is the typed angle to the nearest step, and on the side that was typed.
+  claim if succeeds {
+    (result.abs() * fraction_scale - exact_steps(parts)).abs() * 2 <= fraction_scale
+  }
+
+  claim if succeeds {
+    if parts.is_south { result <= 0 } else { result >= 0 }
+  }
+
   Parts { is_south, degrees, minutes, seconds } = parts
   if minutes.whole >= 60 { fail Problem.sixty_minutes }
   if seconds.whole >= 60 { fail Problem.sixty_seconds }
@@ -132,6 +188,8 @@ fn read_part(text: [u8], part: Part) -> (Number, [u8]) {
 fn skip_colon(text: [u8]) -> [u8] { text.strip_prefix(":") else text }
 
 fn read_number(text: [u8]) -> (Number, [u8]) {
+  claim never panics
+
   (whole_digits, rest) = split_digits(text)
   whole = whole_digits.parse_digits(10) else fail Problem.unreadable
   after_point = rest.strip_prefix(".") else return (Number { whole }, rest)
@@ -139,6 +197,7 @@ fn read_number(text: [u8]) -> (Number, [u8]) {
   (places, after_places) = split_digits(after_point)
   kept = places.first_items(fraction_places)
   value = kept.parse_digits(10) else fail Problem.unreadable
+  proof places_fit(kept)
   fraction = value * 10.pow(fraction_places - kept.size)
   has_fraction = value > 0 or places[kept.size..].any(digit => digit != '0')
   (Number { whole, fraction, has_fraction }, after_places)
