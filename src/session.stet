@@ -1,0 +1,104 @@
+// The calculator's commands, and the settings that they change. It uses no ports.
+import unicode
+import ./answer
+import ./ellipsoid { Ellipsoid, Preset }
+import ./inverse
+import ./latitude
+import ./series { Order, Series, max_order, min_order }
+
+const default_order = 4
+
+const help = """
+  45.5  or  45 30 0 N  or  45°30'0"N   the arc from the equator to a latitude
+  distance 5000000                     the latitude that many meters north (south if negative)
+  ellipsoid                            choose among the well-known ellipsoids
+  ellipsoid grs80                      use one by its short name
+  ellipsoid 6378137 1/298.257          use this semi-major axis (in meters) and flattening
+  order 6                              set the order of the series
+  help, quit
+  """
+
+pub type Session { pub readonly series: Series }
+
+pub type Reply = nothing | text(Text) | choose_ellipsoid | quit
+
+// Why a line was refused, in words for the user.
+pub data Refusal { message: Text }
+
+pub fn Session.new() -> Session {
+  Session { series: Series.new(Preset.wgs84.ellipsoid(), default_order) }
+}
+
+pub fn Session.run(edit self, line: Str) -> Reply {
+  // A line that's refused changes no setting.
+  claim if fails { identical(self, old self) }
+
+  lowered = unicode.trim(line).lower_ascii()
+  match lowered.words().list() {
+    [] => :nothing
+    ["quit"] | ["exit"] => :quit
+    ["help"] | ["?"] => :text(help)
+    ["ellipsoid"] => :choose_ellipsoid
+    ["ellipsoid", name] => :text(@use_ellipsoid(read_preset(name).ellipsoid()))
+    ["ellipsoid", axis, flattening] => :text(@use_ellipsoid(read_ellipsoid(axis, flattening)))
+    ["order", order] => :text(@use_order(read_order(order)))
+    ["distance", meters] | ["distance", meters, "m"] => :text(@answer_distance(meters))
+    [first, ..] if first[0].is_letter() => refuse("that isn't a command or a latitude; try help")
+    else => :text(@answer_latitude(lowered))
+  }
+}
+
+pub fn Session.use_ellipsoid(edit self, shape: Ellipsoid) -> Text {
+  @series = Series.new(shape, @series.order)
+  @summary()
+}
+
+fn Session.use_order(edit self, order: Order) -> Text {
+  @series = Series.new(@series.ellipsoid, order)
+  @summary()
+}
+
+// Gives the settings, and the truncation bound at a pole, where it's greatest.
+pub fn Session.summary(self) -> Text {
+  worst = answer.Bounds.at(@series, latitude.pole)
+  "{@series.ellipsoid.name}, order {@series.order}: truncation ≤ {worst.truncation} m everywhere"
+}
+
+fn Session.answer_latitude(self, text: Str) -> Text {
+  place = latitude.parse(text) catch problem { refuse(problem.message) }
+  answer.for_latitude(@series, place).text
+}
+
+fn Session.answer_distance(self, text: Str) -> Text {
+  meters = text.to_float() else refuse("expected a distance in meters, such as 5000000")
+  found = answer.for_distance(@series, meters) catch beyond {
+    quadrant = answer.format_length(beyond.quadrant, @series.ellipsoid)
+    refuse("that's beyond the pole, which is {quadrant} m from the equator")
+  }
+
+  found.text
+}
+
+// Returns a row for each preset, in the order of `Preset.all`.
+pub fn preset_rows() -> List<Text> {
+  Preset.all.map(preset => {
+    names = "{preset.name.pad_end(15)}{preset.title.pad_end(21)}"
+    "{names}a = {preset.axis} m, f = 1/{preset.inverse_flattening}"
+  })
+}
+
+fn read_preset(name: Str) -> Preset {
+  Preset.from_name(name)
+    else refuse("expected an ellipsoid's short name, or an axis and a flattening; try ellipsoid")
+}
+
+fn read_ellipsoid(axis: Str, flattening: Str) -> Ellipsoid {
+  ellipsoid.parse(axis, flattening) catch problem { refuse(problem.message) }
+}
+
+fn read_order(text: Str) -> Order {
+  if text.to_int() is some(number) and Order.of(number) is some(order) { return order }
+  refuse("the order must be a whole number from {min_order} to {max_order}")
+}
+
+fn refuse(message: Str) -> never { fail Refusal { message } }

@@ -1,0 +1,70 @@
+// Runs the lines in a new session, and returns what the last one prints.
+fn after(lines: [Str]) -> Text {
+  var calculator = Session.new(), printed = ""
+  for line in lines {
+    if calculator.run(line) is :text(text) { printed = text }
+  }
+
+  printed
+}
+
+fn refusal(line: Str) -> Text {
+  _ = after([line]) catch refused { return refused.message }
+  panic("the line was accepted")
+}
+
+expect after(["order 3"]) == "WGS 84, order 3: truncation ≤ 0.0012 m everywhere"
+expect after(["order 3", "  Ellipsoid  GRS80 "]).starts_with("GRS 80, order 3:")
+expect after(["ellipsoid 1000 1/4", "order 9"]).starts_with("a = 1000 m, f = 1/4, order 9:")
+
+test "queries use the ellipsoid and the order that were set" {
+  expect after(["ellipsoid 1e6 0.49", "order 50", "30 0 0 S"]).starts_with(
+    "arc -151449.83202317 m at 30°00'00.0000000\"S on a = 1e6 m, f = 0.49\n  order 50,"
+  )
+  expect after(["ellipsoid 1e6 0.49", "order 50", "distance 151449.832023167 m"])
+    .starts_with("latitude 30°00'00.0000000\"N (30.00000000000°) at 151449.832023167 m on a = 1e6")
+}
+
+test "every preset can be chosen by the name in its row" {
+  index = each(0..Preset.all.size)
+  name = preset_rows()[index].cut(' ').0
+  expect after(["ellipsoid {name}"]).starts_with(Preset.all[index].title)
+}
+
+test "each refusal says what's wrong" {
+  expect refusal("45 60") == "minutes must be below 60"
+  expect refusal(each("order 1", "order 51", "order 4.5"))
+    == "the order must be a whole number from 2 to 50"
+  expect refusal("ellipsoid 6378137 0.5").starts_with("the flattening must be strictly between")
+  expect refusal("ellipsoid 6378137").starts_with("expected an ellipsoid's short name")
+  expect refusal(each("distance nan", "distance 5km")).starts_with("expected a distance in meters")
+  expect refusal("distance -10001966")
+    == "that's beyond the pole, which is 10001965.72931273 m from the equator"
+  expect refusal(each("distance 5 km", "order", "north")).ends_with("try help")
+}
+
+table Word    | text: Str {
+  ellipsoid   | "ellipsoid"
+  order       | "order"
+  distance    | "distance"
+  preset      | "airy"
+  zero        | "0"
+  two         | "2"
+  fifty       | "50"
+  nearly_half | "0.49999999999999994"
+  smallest    | "5e-324"
+  small       | "1e-15"
+  large       | "1e15"
+  largest     | "-1.7e308"
+}
+
+test "no run of commands panics" (lines: List<(Word, Word?, Word?)>, noise: Text) {
+  var calculator = Session.new()
+  for (first, second, third) in lines {
+    _ = calculator.run("{first.text} {second?.text else ""} {third?.text else ""}") catch _ {
+      continue
+    }
+  }
+
+  _ = calculator.run(noise) catch _ { return }
+}
