@@ -1,10 +1,10 @@
 // The calculator's commands, and the settings that they change. It uses no ports.
 import unicode
-import ./answer
+import ./answer { Answer }
 import ./ellipsoid { Ellipsoid, Preset }
-import ./inverse
 import ./latitude
 import ./series { Order, Series, max_order, min_order }
+import ./tolerance { Tolerance }
 
 const default_order = 4
 
@@ -15,10 +15,12 @@ const help = """
   ellipsoid grs80                      use one by its short name
   ellipsoid 6378137 1/298.257          use this semi-major axis (in meters) and flattening
   order 6                              set the order of the series
+  tolerance 0.001                      set the error that you can accept, in meters
+  raise                                raise the order until its bound meets the tolerance
   help, quit
   """
 
-pub type Session { pub readonly series: Series }
+pub type Session { pub readonly series: Series, tolerance: Tolerance? = none }
 
 pub type Reply = nothing | text(Text) | choose_ellipsoid | quit
 
@@ -42,6 +44,8 @@ pub fn Session.run(edit self, line: Str) -> Reply {
     ["ellipsoid", name] => :text(@use_ellipsoid(read_preset(name).ellipsoid()))
     ["ellipsoid", axis, flattening] => :text(@use_ellipsoid(read_ellipsoid(axis, flattening)))
     ["order", order] => :text(@use_order(read_order(order)))
+    ["tolerance", meters] | ["tolerance", meters, "m"] => :text(@use_tolerance(meters))
+    ["raise"] => :text(@raise_order())
     ["distance", meters] | ["distance", meters, "m"] => :text(@answer_distance(meters))
     [first, ..] if first[0].is_letter() => refuse("that isn't a command or a latitude; try help")
     else => :text(@answer_latitude(lowered))
@@ -58,15 +62,46 @@ fn Session.use_order(edit self, order: Order) -> Text {
   @summary()
 }
 
-// Gives the settings, and the truncation bound at a pole, where it's greatest.
+fn Session.use_tolerance(edit self, text: Str) -> Text {
+  @tolerance = tolerance.parse(text) else refuse("a tolerance must be a positive number of meters")
+  @summary()
+}
+
+fn Session.raise_order(edit self) -> Text {
+  limit = @tolerance else refuse("set a tolerance first, as in: tolerance 0.001")
+  order = tolerance.lowest_order(@series.ellipsoid, @series.order, limit) else {
+    best = tolerance.worst_bounds(@series.ellipsoid, max_order).truncation
+    refuse("no order meets that tolerance; the highest, {max_order}, has a bound of {best} m")
+  }
+
+  @use_order(order)
+}
+
+// Gives the settings, and the bounds that hold at every latitude.
 pub fn Session.summary(self) -> Text {
-  worst = answer.Bounds.at(@series, latitude.pole)
-  "{@series.ellipsoid.name}, order {@series.order}: truncation ≤ {worst.truncation} m everywhere"
+  bounds = tolerance.worst_bounds(@series.ellipsoid, @series.order)
+  settings = "{@series.ellipsoid.name}, order {@series.order}"
+  @with_verdict(Answer {
+    text: "{settings}: truncation ≤ {bounds.truncation} m everywhere",
+    bounds,
+  })
+}
+
+// Adds a line on how the answer compares with the tolerance, if one is set.
+fn Session.with_verdict(self, found: Answer) -> Text {
+  limit = @tolerance else return found.text
+  verdict = match tolerance.judge(found.bounds, limit) {
+    :met => "meets the tolerance of {limit} m"
+    :truncation_only => "truncation meets the tolerance of {limit} m, but rounding may exceed it"
+    :not_met => "doesn't meet the tolerance of {limit} m; try raise"
+  }
+
+  "{found.text}\n  {verdict}"
 }
 
 fn Session.answer_latitude(self, text: Str) -> Text {
   place = latitude.parse(text) catch problem { refuse(problem.message) }
-  answer.for_latitude(@series, place).text
+  @with_verdict(answer.for_latitude(@series, place))
 }
 
 fn Session.answer_distance(self, text: Str) -> Text {
@@ -76,7 +111,7 @@ fn Session.answer_distance(self, text: Str) -> Text {
     refuse("that's beyond the pole, which is {quadrant} m from the equator")
   }
 
-  found.text
+  @with_verdict(found)
 }
 
 // Returns a row for each preset, in the order of `Preset.all`.

@@ -43,10 +43,43 @@ test "each refusal says what's wrong" {
   expect refusal(each("distance 5 km", "order", "north")).ends_with("try help")
 }
 
+test "an answer says how it compares with the tolerance" {
+  query = each("60", "distance 7000000")
+  expect after(["tolerance 0.001 m", query]).ends_with("\n  meets the tolerance of 0.001 m")
+  expect after(["tolerance 0.001", "order 2", query])
+    .ends_with("\n  doesn't meet the tolerance of 0.001 m; try raise")
+  expect after(["tolerance 1e-9", "raise", query])
+    .ends_with("\n  truncation meets the tolerance of 1e-9 m, but rounding may exceed it")
+}
+
+test "raise goes as far as it must, and never lowers the order" {
+  expect after(["order 2", "tolerance 0.001", "raise"])
+    == "WGS 84, order 4: truncation ≤ 0.0000029 m everywhere\n  meets the tolerance of 0.001 m"
+  expect after(["order 9", "tolerance 0.001", "raise"]).starts_with("WGS 84, order 9:")
+}
+
+test "a new ellipsoid is judged against the tolerance" {
+  expect after(["tolerance 0.001", "ellipsoid 6378137 0.3"]).ends_with("try raise")
+}
+
+test "raise needs a tolerance that some order meets" {
+  expect refusal("raise").starts_with("set a tolerance first")
+  expect refusal(each("tolerance 0", "tolerance -1", "tolerance nan", "tolerance 1mm"))
+    == "a tolerance must be a positive number of meters"
+  _ = after(["tolerance 1e-300", "raise"]) catch refused {
+    expect refused.message.starts_with("no order meets that tolerance; the highest, 50,")
+    return
+  }
+
+  panic("the tolerance was met")
+}
+
 table Word    | text: Str {
   ellipsoid   | "ellipsoid"
   order       | "order"
   distance    | "distance"
+  tolerance   | "tolerance"
+  raise       | "raise"
   preset      | "airy"
   zero        | "0"
   two         | "2"
