@@ -2,6 +2,8 @@
 import cli
 import io
 import system
+import terminal
+import ./interactive
 import ./session { Session }
 
 // Converts between latitude and distance along a meridian. It reads one command or latitude from
@@ -33,7 +35,13 @@ fn run_lines() -> u8 {
   exit_code
 }
 
+fn run() -> u8 {
+  if not Terminal.is_terminal(:input) { return run_lines() }
+  interactive.run() catch terminal.NoTerminal(_) { return run_lines() }
+  0
+}
+
 fn main() -> u8 {
   _ = cli.read<Options>("meridian") catch e { return cli.report(e) }
-  run_lines() catch e { io.report(2, "meridian: {e}") }
+  run() catch e { io.report(2, "meridian: {e}") }
 }

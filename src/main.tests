@@ -1,5 +1,6 @@
 // These tests run the real main on a simulated machine.
-import server/scenarios { CommandResult, becomes_true, run_command, start_command }
+import extra/tui
+import server/scenarios { CommandResult, HostProcess, becomes_true, run_command, start_command }
 
 fn with_tool(scene: fn()) { scenarios.run(main, autostart: false, scene) }
 
@@ -46,5 +47,81 @@ test "it takes no arguments but --help" with scenarios {
   with_tool(() => {
     expect run_command("--help").stdout.contains("usage")
     expect run_command("45").exit_code == 2
+  })
+}
+
+fn screen(process: HostProcess) -> Text {
+  var pane = tui.Pane.new(80, 24, 0)
+  _ = pane.push(process.terminal_output().bytes)
+  pane.frame(0).text()
+}
+
+// Types the keys, and waits for the screen to show the text.
+fn press(process: HostProcess, keys: Str, expected: Str) {
+  process.type_text(keys)
+  expect becomes_true(1s, () => screen(process).contains(expected))
+}
+
+fn start_at_menu() -> HostProcess {
+  process = start_command("", has_terminal: true)
+  press(process, "", "Everest 1830")
+  process
+}
+
+test "a terminal has a menu of ellipsoids, and a history of lines" with scenarios {
+  with_tool(() => {
+    process = start_at_menu()
+    press(process, "\u{1b}[B\r", "GRS 80, order 4")
+    press(process, "45\r", "45°00'00.0000000\"N on GRS 80")
+    press(process, "ellipsoid\r", "Everest 1830")
+    press(process, "bessel\r", "Bessel 1841, order 4")
+    press(process, "\u{1b}[A\u{1b}[A\r", "45°00'00.0000000\"N on Bessel 1841")
+    press(process, "91\r", "refused: a latitude must be within 90 degrees")
+    process.type_text("quit\r")
+    expect process.wait_for_exit(1s) == 0
+  })
+}
+
+test "the menu's last row leads to typing an ellipsoid" with scenarios {
+  with_tool(() => {
+    process = start_at_menu()
+    press(process, "\u{1b}[A\r", "> ellipsoid")
+    press(process, "1000 1/4\r", "a = 1000 m, f = 1/4, order 4")
+  })
+}
+
+test "Esc and Ctrl-C close the menu, Ctrl-C drops a line, and Ctrl-D ends" with scenarios {
+  key = each("\u{1b}", "\u{3}")
+  with_tool(() => {
+    process = start_at_menu()
+    press(process, key, "WGS 84, order 4")
+    press(process, "1", "> 1")
+    press(process, "\u{3}2\r", " at 2°00'00")
+    process.type_text("\u{4}")
+    expect process.wait_for_exit(1s) == 0
+  })
+}
+
+test "each line of a paste is answered" with scenarios {
+  with_tool(() => {
+    process = start_at_menu()
+    press(process, "\r", "WGS 84, order 4")
+    press(process, "\u{1b}[200~10\n20\u{1b}[201~\r", " at 20°00'00")
+    expect screen(process).contains(" at 10°00'00")
+  })
+}
+
+test "a dumb terminal gets plain lines" with scenarios {
+  with_tool(() => {
+    process = start_command("TERM=dumb", has_terminal: true)
+    press(process, "45\r", "arc 4984944.37797803 m")
+  })
+}
+
+test "a signal ends it at the menu" with scenarios {
+  with_tool(() => {
+    process = start_at_menu()
+    process.signal(:term)
+    expect process.wait_for_exit(1s) == 143
   })
 }

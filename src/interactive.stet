@@ -1,0 +1,58 @@
+// The calculator at a terminal, with a menu of ellipsoids and a line editor that has history.
+import io
+import screen_io
+import terminal
+import extra/prompt
+import ./ellipsoid { Preset }
+import ./session { Session }
+
+// Fails with `terminal.NoTerminal`, before it reads or prints anything, if it can't draw the menu.
+pub fn run() {
+  var calculator = Session.new(), input = prompt.Input.new("> ", [])
+  choose_ellipsoid(edit calculator, edit input)
+  io.print_error("Type a latitude, or help for the other commands.")
+  loop {
+    typed = match terminal.prompt(screen => with screen_io.ScreenIo = screen { input.read() }) {
+      :text(text) => text
+      :interrupted => continue
+      :eof => return
+    }
+
+    // A paste can hold several lines.
+    for line in typed.lines() {
+      reply = calculator.run(line) catch refusal {
+        io.print_error("refused: {refusal.message}")
+        continue
+      }
+
+      match reply {
+        :nothing => {}
+        :text(text) => Console.print(text)
+        :choose_ellipsoid => choose_ellipsoid(edit calculator, edit input)
+        :quit => return
+      }
+    }
+  }
+}
+
+// The menu's last row starts the command for an ellipsoid of the user's own, for them to finish.
+fn choose_ellipsoid(edit calculator: Session, edit input: prompt.Input) {
+  rows = session.preset_rows() + ["other          type a semi-major axis and a flattening"]
+  var menu = prompt.Menu.new("Ellipsoid", rows)
+  menu.height = rows.size
+  choice = terminal.prompt(screen => with screen_io.ScreenIo = screen {
+    menu.select() catch _ { none }  // Ctrl-C and Ctrl-D close the menu, as Esc does.
+  })
+
+  index = choice else {
+    Console.print(calculator.summary())
+    return
+  }
+
+  if Preset.all.get(index) is some(preset) {
+    Console.print(calculator.use_ellipsoid(preset.ellipsoid()))
+  } else {
+    io.print_error("Add the semi-major axis in meters and the flattening, as in 6378137 1/298.257")
+    input.set_text("ellipsoid ")
+  }
+}
