@@ -9,14 +9,14 @@ import ./tolerance { Tolerance }
 const default_order = 4
 
 const help = """
-  45.5  or  45 30 0 N  or  45°30'0"N   the arc from the equator to a latitude
-  distance 5000000                     the latitude that many meters north (south if negative)
-  ellipsoid                            choose among the well-known ellipsoids
-  ellipsoid grs80                      use one by its short name
-  ellipsoid 6378137 1/298.257          use this semi-major axis (in meters) and flattening
-  order 6                              set the order of the series
-  tolerance 0.001                      set the error that you can accept, in meters
-  raise                                raise the order until its bound meets the tolerance
+  45.5, 45 30 0 N, 45°30'0"N   the arc from the equator to that latitude
+  distance 5000000             the latitude at that many meters (south is minus)
+  ellipsoid                    choose among the well-known ellipsoids
+  ellipsoid grs80              use one of them by its short name
+  ellipsoid 6378137 1/298.257  use this semi-major axis (meters) and flattening
+  order 6                      set the order of the series
+  tolerance 0.001              set the error that you can accept, in meters
+  raise                        raise the order until it meets the tolerance
   help, quit
   """
 

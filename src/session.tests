@@ -13,6 +13,7 @@ fn refusal(line: Str) -> Text {
   panic("the line was accepted")
 }
 
+expect after(["help"]).lines().all(line => line.char_count() <= 80)
 expect after(["order 3"]) == "WGS 84, order 3: truncation ≤ 0.0012 m everywhere"
 expect after(["order 3", "  Ellipsoid  GRS80 "]).starts_with("GRS 80, order 3:")
 expect after(["ellipsoid 1000 1/4", "order 9"]).starts_with("a = 1000 m, f = 1/4, order 9:")
