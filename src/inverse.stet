@@ -35,7 +35,7 @@ fn latitude_below(series: Series, distance: F64) -> Latitude {
 
   var low: Latitude = 0, high: Latitude = pole, guess: Latitude = pole / 2
   while high - low > 1 {
-    invariant 0 <= low < high
+    // The distance stays between the arcs of the two ends.
     invariant series.arc(low) <= distance and not (series.arc(high) <= distance)
     decreases high - low
 

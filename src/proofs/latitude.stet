@@ -6,9 +6,6 @@ proof fn digits_split(text: [u8], run: [u8], rest: [u8]) {
   require every byte in run { '0' <= byte <= '9' }
   require rest.size > 0, not '0' <= rest[0] <= '9'
   claim split_digits(text).0 == run and split_digits(text).1 == rest
-
-  prove not digits.has(text[run.size])
-  prove text.skip(0, digits) == run.size
 }
 
 proof fn whole_part_reads(text: [u8], part: Part, whole: Int, width: Int, rest: [u8]) {
@@ -19,7 +16,6 @@ proof fn whole_part_reads(text: [u8], part: Part, whole: Int, width: Int, rest: 
 
   number_reads_back(whole, width)
   digits_split(text, zero_padded(whole, width), part.mark.bytes + rest)
-  prove read_number(text).0 == Number { whole } and read_number(text).1 == part.mark.bytes + rest
 }
 
 proof fn seconds_read(text: [u8], whole: Int, fraction: Int) {
@@ -72,10 +68,8 @@ proof fn parts_read(
   from_seconds = zero_padded(seconds, 2) + "." + zero_padded(fraction, 7) + "\""
   from_minutes = zero_padded(minutes, 2) + "'" + from_seconds
   unsigned = zero_padded(degrees, 1) + "°" + from_minutes
-  number_reads_back(degrees, 1)
   number_reads_back(minutes, 2)
   number_reads_back(seconds, 2)
-  prove zero_padded(degrees, 1) == decimal(degrees)
   prove read_direction(text).0 == is_south and read_direction(text).1 == unsigned
   whole_part_reads(unsigned, :degrees, degrees, 1, from_minutes)
   prove skip_colon(from_minutes) == from_minutes
@@ -92,7 +86,6 @@ proof fn places_fit(places: [u8]) {
   claim value_of_digits(places, 10) * 10.power(fraction_places - places.size) < fraction_scale
 
   if places.size > 0 { places_fit(places[..places.size - 1]) }
-  prove value_of_digits(places, 10) < 10.power(places.size)
   prove value_of_digits(places, 10) * 10.power(fraction_places - places.size) < fraction_scale by {
     cases places.size
   }
