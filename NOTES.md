@@ -15,3 +15,25 @@
 5. On one ellipsoid and at one order, a latitude further north always has a greater arc.
 6. Typing a computed arc back in gives its latitude, within the bound shown.
 7. Nobody is told that their tolerance is met when it isn't.
+
+## Other rules
+- A latitude is rounded to the nearest 0.0000001", after its ranges are checked. The rounding bound
+  covers that. Two typed latitudes that round to the same one get the same arc.
+- Degrees and decimal minutes are accepted too. Only the last part that isn't zero can have a
+  fraction, and a number needs a digit on each side of its point.
+- A latitude takes a sign or a final N or S, but not both. A final `s` means south, never seconds.
+- The semi-major axis has to be from 1e-15 to 1e15 meters, to keep the arithmetic in range.
+- A flattening is judged as the nearest F64, so one within about 3e-17 of one-half is refused.
+- Orders start at 2, since at order 1 arcs all but stop increasing at the equator as the flattening
+  nears one-half. They stop at 50, where truncation is far below rounding on every ellipsoid.
+- Only `order` and `raise` change the order. `raise` never lowers it, and is refused if order 50
+  wouldn't meet the tolerance. The order and the tolerance are kept when the ellipsoid changes.
+- A latitude's bounds are given in seconds of arc, and in meters along the meridian. The tolerance
+  is compared with the meters.
+- A distance is refused if it's beyond the true pole by more than half the rounding bound. One that
+  lies between the series' own pole and the true one gives 90 degrees.
+- Lengths are shown to as many places as give the axis 15 digits. Bounds are rounded up to two.
+- Commands may be in either case, and a distance or a tolerance may be followed by ` m`.
+- Esc or Ctrl-C at the menu keeps the current ellipsoid. History lasts for one run, and no file is
+  read or written.
+- The exit code is 2 for an unknown argument or input that can't be read.
