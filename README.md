@@ -51,8 +51,8 @@ answered, but the exit code is then 1.
 - A latitude is refused unless its minutes and seconds are below sixty and its total is within
   ninety degrees. One that passes, with nothing but zeros after a fraction, is accepted, to the
   nearest 0.0000001". Splitting the typed text into those numbers is only tested.
-- Every latitude that's printed in degrees, minutes and seconds reads back as the same latitude, and
-  no text makes the latitude reader crash.
+- No text makes the latitude reader crash or hang.
+- Every latitude that's printed in degrees, minutes and seconds reads back as the same latitude.
 - No ellipsoid is ever used whose flattening isn't strictly between zero and one-half.
 - The search for a latitude ends, at two neighboring latitudes whose computed arcs lie on either side
   of the distance. Picking the nearer one is only tested.

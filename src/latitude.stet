@@ -36,7 +36,13 @@ data Number { whole: Int = 0, fraction: Int = 0, has_fraction: Bool = false }
 data Parts { is_south: Bool, degrees: Number, minutes: Number, seconds: Number }
 
 // Reads decimal degrees, or degrees and minutes with or without seconds, to the nearest step.
-pub fn parse(text: Str) -> Latitude { from_parts(read_parts(text.bytes)) }
+pub fn parse(text: Str) -> Latitude {
+  claim never panics
+  claim terminates
+  claim succeeds == (read_parts(text.bytes) returns parts and is_allowed(parts))
+
+  from_parts(read_parts(text.bytes))
+}
 
 // Writes degrees, minutes and seconds, as in 45°30'15.5000000"N.
 pub fn format(latitude: Latitude) -> Text {
