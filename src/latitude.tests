@@ -80,6 +80,57 @@ test "whole parts are accepted just when the spec allows" {
   expect parsed == if is_valid { total } else { none }
 }
 
+type Whole = Int where 0 <= it <= 99
+type PartCount = Int where 1 <= it <= 3
+type Digit = Int where 0 <= it <= 9
+type Places = List<Digit> where it.size <= 18
+
+table Direction | prefix: Str | suffix: Str | sign: Int {
+  unsigned      | ""          | ""          | 1
+  plus          | "+"         | ""          | 1
+  minus         | "-"         | ""          | -1
+  north         | ""          | "N"         | 1
+  south         | ""          | " s"        | -1
+}
+
+// What follows the degrees and the minutes, if there's another part.
+table Notation | after_degrees: Str | after_minutes: Str {
+  blanks       | " "                | "\t"
+  colons       | ":"                | ":"
+  marks        | "°"                | "'"
+  other_marks  | "º "               | "′ "
+}
+
+// The proofs start from the numbers, so this checks that they're the ones that were typed.
+test "typed text is accepted just when the spec allows, as the angle that it spells" (
+  wholes: [Whole; 3],
+  count: PartCount,
+  places: Places,
+  notation: Notation,
+  direction: Direction,
+) {
+  var text = "{direction.prefix}{wholes[0]}"
+  if count >= 2 { text.add("{notation.after_degrees}{wholes[1]}") }
+  if count == 3 { text.add("{notation.after_minutes}{wholes[2]}") }
+  if not places.is_empty() { text.push('.') }
+
+  // The angle is exactly `steps / scale` steps.
+  minutes = if count >= 2 { wholes[1] } else { 0 }
+  seconds = if count == 3 { wholes[2] } else { 0 }
+  unit = [from_dms(1, 0, 0), from_dms(0, 1, 0), from_dms(0, 0, 1)][count - 1]
+  var steps = i128(from_dms(wholes[0], minutes, seconds)), scale: i128 = 1
+  for digit in places {
+    text.add_int(digit)
+    steps = steps * 10 + digit * unit
+    scale *= 10
+  }
+
+  is_valid = minutes < 60 and seconds < 60 and steps <= scale * from_dms(90, 0, 0)
+  nearest = direction.sign * Int((2 * steps + scale) / (2 * scale))
+  parsed: Int? = parse(text + direction.suffix) catch _ { none }
+  expect parsed == if is_valid { nearest } else { none }
+}
+
 expect format(from_dms(5, 3, 9) + 120) == "5°03'09.0000120\"N"
 expect format(-1) == "0°00'00.0000001\"S"
 expect format_decimal(-from_dms(45, 30, 36)) == "-45.51000000000°"
