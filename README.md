@@ -52,7 +52,8 @@ answered, but the exit code is then 1.
   ninety degrees. One that passes, with nothing but zeros after a fraction, is accepted, to the
   nearest 0.0000001". Splitting the typed text into those numbers is only tested.
 - No text makes the latitude reader crash or hang.
-- Every latitude that's printed in degrees, minutes and seconds reads back as the same latitude.
+- Every latitude that's printed reads back as the same latitude, whether it's in degrees, minutes
+  and seconds or in decimal degrees.
 - No ellipsoid is ever used whose flattening isn't strictly between zero and one-half.
 - The search for a latitude ends, at two neighboring latitudes whose computed arcs lie on either side
   of the distance. Picking the nearer one is only tested.
@@ -68,7 +69,6 @@ ranges:
 - Printed arcs and latitudes are within their printed bounds of an independent numerical integral.
 - Printed arcs increase with every 0.0000001" of latitude, on one ellipsoid and at one order.
 - A printed arc, typed back in with the same settings, gives exactly its latitude.
-- A latitude that's printed in decimal degrees reads back the same.
 
 The menu, the history and piped input are tested on a simulated machine, and test/run.sh takes the
 built program from pole to pole and back.

@@ -72,9 +72,37 @@ pub proof fn reads_back(latitude: Latitude) {
   )
 }
 
-// Writes decimal degrees. Eleven places are the fewest that tell every step from the next.
+// Eleven places of a degree are the fewest that tell every step from the next.
+const decimal_places = 11
+const decimal_scale = 100_000_000_000
+
+// Writes decimal degrees, as in -45.50430555556°.
 pub fn format_decimal(latitude: Latitude) -> Text {
-  "{(F64(latitude) / F64(steps_per_degree)).to_fixed(11)}°"
+  claim never panics
+
+  units = decimal_units(latitude)
+  sign = if latitude < 0 { "-" } else { "" }
+  "{sign}{units / decimal_scale}.{(units % decimal_scale).zero_pad(decimal_places)}°"
+}
+
+// The size of a latitude in units of the last decimal place, to the nearest. A step is 25/9 of one.
+fn decimal_units(latitude: Latitude) -> Int {
+  claim (result * steps_per_degree - latitude.abs() * decimal_scale).abs() * 2 < steps_per_degree
+
+  (latitude.abs() * 25 + 4) / 9
+}
+
+// Every latitude that's formatted in decimal degrees and parsed again is unchanged.
+pub proof fn decimal_reads_back(latitude: Latitude) {
+  claim parse(format_decimal(latitude)) == latitude
+
+  units = decimal_units(latitude)
+  decimal_parts_read(
+    format_decimal(latitude).bytes,
+    latitude < 0,
+    units / decimal_scale,
+    units % decimal_scale,
+  )
 }
 
 pub fn radians(latitude: Latitude) -> F64 { F64(latitude) * radians_per_step }

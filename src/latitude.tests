@@ -134,6 +134,11 @@ test "typed text is accepted just when the spec allows, as the angle that it spe
 expect format(from_dms(5, 3, 9) + 120) == "5°03'09.0000120\"N"
 expect format(-1) == "0°00'00.0000001\"S"
 expect format_decimal(-from_dms(45, 30, 36)) == "-45.51000000000°"
+expect format_decimal(-1) == "-0.00000000003°"
+
+test "decimal degrees are what F64 would print" (latitude: Latitude) {
+  expect format_decimal(latitude) == "{(F64(latitude) / 3.6e10).to_fixed(11)}°"
+}
 
 test "both formats read back as the same latitude" (latitude: Latitude) {
   expect parse(format(latitude)) == latitude

@@ -1,4 +1,4 @@
-// The proof that a formatted latitude reads back. It follows the parser through the text.
+// The proofs that a formatted latitude reads back. They follow the parser through the text.
 part of latitude
 
 proof fn digits_split(text: [u8], run: [u8], rest: [u8]) {
@@ -76,6 +76,43 @@ proof fn parts_read(
   whole_part_reads(from_minutes, :minutes, minutes, 2, from_seconds)
   prove skip_colon(from_seconds) == from_seconds
   seconds_read(from_seconds, seconds, fraction)
+}
+
+proof fn decimal_degrees_read(text: [u8], whole: Int, fraction: Int) {
+  require text.size <= 100, 0 <= whole <= 90, 0 <= fraction < decimal_scale
+  require text == zero_padded(whole, 1) + "." + zero_padded(fraction, decimal_places) + "°"
+  claim read_part(text, :degrees).1.size == 0
+  claim read_part(text, :degrees).0
+    == Number { whole, fraction: fraction * 10_000_000, has_fraction: fraction > 0 }
+
+  places = zero_padded(fraction, decimal_places)
+  number_reads_back(whole, 1)
+  number_reads_back(fraction, decimal_places)
+  prove places.size == decimal_places
+  digits_split(text, zero_padded(whole, 1), "." + places + "°")
+  digits_split(places + "°", places, "°")
+  prove read_number(text).1 == "°".bytes
+}
+
+proof fn decimal_parts_read(text: [u8], is_south: Bool, whole: Int, fraction: Int) {
+  require text.size <= 100, 0 <= whole <= 90, 0 <= fraction < decimal_scale
+  require text
+    == (if is_south { "-" } else { "" })
+      + decimal(whole)
+      + "."
+      + zero_padded(fraction, decimal_places)
+      + "°"
+  claim read_parts(text) == Parts {
+    is_south,
+    degrees: Number { whole, fraction: fraction * 10_000_000, has_fraction: fraction > 0 },
+    minutes: Number {},
+    seconds: Number {},
+  }
+
+  unsigned = zero_padded(whole, 1) + "." + zero_padded(fraction, decimal_places) + "°"
+  number_reads_back(whole, 1)
+  prove read_direction(text).0 == is_south and read_direction(text).1 == unsigned
+  decimal_degrees_read(unsigned, whole, fraction)
 }
 
 // Decimal places, scaled up to all 18, stay below one.
