@@ -55,8 +55,12 @@ answered, but the exit code is then 1.
 - Every latitude that's printed reads back as the same latitude, whether it's in degrees, minutes
   and seconds or in decimal degrees.
 - No ellipsoid is ever used whose flattening isn't strictly between zero and one-half.
-- The search for a latitude ends, at two neighboring latitudes whose computed arcs lie on either side
-  of the distance. Picking the nearer one is only tested.
+- The search for a latitude ends. A distance is refused just when it's beyond the pole of order 50 by
+  more than half the rounding bound, and otherwise gives a latitude on its own side of the equator.
+- Suppose that the computed arcs start at zero, grow with each step north, and don't pass that limit.
+  That much is only tested. Then a latitude further north always has a greater arc, in either
+  hemisphere; a distance gives the latitude whose arc is nearest; and every computed arc gives back
+  exactly its latitude. Rounding an arc to print it is only tested.
 - `raise` finds the first order, from the current one up, whose computed bound at the pole meets the
   tolerance. The verdict that a tolerance is met is only given if the two computed bounds add up to
   no more than it. The wording of the replies is only tested.

@@ -58,6 +58,14 @@ test "a printed arc leads back to its latitude" (shape: Shape, order: Order, pla
   expect latitude.parse(word(for_distance(expansion, arc), 0, 1)) == place.latitude()
 }
 
+// The tests beside this one need half a step. This notices a loss of room before they would.
+test "printing moves an arc by under a tenth of a step" (shape: Shape, order: Order, place: Place) {
+  expansion = Series.new(shape.ellipsoid(), order)
+  from = min(place.latitude(), latitude.pole - 1)
+  step = expansion.arc(from + 1) - expansion.arc(from)
+  expect (number(for_latitude(expansion, from), 0, 1) - expansion.arc(from)).abs() < step / 10.0
+}
+
 test "printed arcs increase with every step" (shape: Shape, order: Order, place: Place) {
   expansion = Series.new(shape.ellipsoid(), order)
   from = min(place.latitude(), latitude.pole - 1)

@@ -1,14 +1,36 @@
 // Finds the latitude at a distance along the meridian.
 import extra/dual { Dual }
 import ./latitude { Latitude, pole }
-import ./series { Series, max_order }
+import ./series { Series, arcs_increase, max_order }
+
+part proofs/inverse
 
 // `quadrant` is the distance from the equator to a pole, in meters.
 pub data BeyondPole { quadrant: F64 }
 
+// The distance isn't beyond the true pole by more than half the rounding bound.
+pub spec fn is_on_meridian(series: Series, distance: F64) -> Bool {
+  distance.abs()
+    <= Series.new(series.ellipsoid, max_order).arc(pole) + series.rounding_bound() / 2.0
+}
+
+// No northern latitude has an arc that's nearer to the distance.
+pub spec fn is_nearest(series: Series, place: Latitude, distance: F64) -> Bool {
+  every other in 0..=pole {
+    (series.arc(place) - distance).abs() <= (series.arc(other) - distance).abs()
+  }
+}
+
 // Returns the latitude whose arc by this series is nearest to the distance, which is negative in
 // the south. So the arc of a latitude gives back that very latitude.
 pub fn latitude_at(series: Series, distance: F64) -> Latitude {
+  claim succeeds == is_on_meridian(series, distance)
+  claim if succeeds {
+    if distance < 0.0 { result <= 0 } else { result >= 0 }
+  }
+
+  claim if succeeds and series.grows_by_steps() { is_nearest(series, result.abs(), distance.abs()) }
+
   // A low order falls short of the true quadrant, and mustn't refuse a distance that exists.
   quadrant = Series.new(series.ellipsoid, max_order).arc(pole)
   if not (distance.abs() <= quadrant + series.rounding_bound() / 2.0) {
@@ -19,10 +41,41 @@ pub fn latitude_at(series: Series, distance: F64) -> Latitude {
   if distance < 0.0 { -north } else { north }
 }
 
+// The arc of any latitude is accepted as a distance, and gives back that latitude.
+pub proof fn arc_leads_back(series: Series, place: Latitude) {
+  require series.grows_by_steps(), is_on_meridian(series, series.arc(pole))
+  claim is_on_meridian(series, series.arc(place))
+  claim if latitude_at(series, series.arc(place)) returns found { found == place }
+
+  north = place.abs()
+  arcs_lie_between(series, north)
+  if place != 0 { arcs_increase(series, 0, north) }
+  prove series.arc(place).abs() == series.arc(north)
+  if latitude_at(series, series.arc(place)) returns found {
+    arcs_lie_between(series, found.abs())
+    prove is_nearest(series, found.abs(), series.arc(place).abs())
+    prove miss(series, found.abs(), series.arc(place).abs())
+      <= miss(series, north, series.arc(place).abs())
+    only_equals_miss_by_nothing(series.arc(found.abs()), series.arc(north), series.arc(place).abs())
+    if found.abs() < north { arcs_increase(series, found.abs(), north) }
+    if found.abs() > north { arcs_increase(series, north, found.abs()) }
+  }
+}
+
 fn nearest_latitude(series: Series, distance: F64) -> Latitude {
-  if distance >= series.arc(pole) { return pole }
+  claim result >= 0
+  claim if series.grows_by_steps() and distance >= 0.0 { is_nearest(series, result, distance) }
+
+  if distance >= series.arc(pole) {
+    proof pole_is_nearest(series, distance)
+    return pole
+  }
+
   below = latitude_below(series, distance)
-  if distance - series.arc(below) <= series.arc(below + 1) - distance { below } else { below + 1 }
+  proof a_neighbor_is_nearest(series, below, distance)
+  miss_below = (series.arc(below) - distance).abs()
+  miss_above = (series.arc(below + 1) - distance).abs()
+  if miss_below <= miss_above { below } else { below + 1 }
 }
 
 // Narrows a range of latitudes round the distance until its ends are one step apart. Newton's

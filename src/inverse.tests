@@ -1,10 +1,31 @@
 import ./ellipsoid { Preset }
 import ./samples { Place, Shape, to_degrees, true_arc }
-import ./series { Order }
+import ./series { Order, min_order }
 
 test "the arc of a latitude gives back that latitude" (shape: Shape, order: Order, place: Place) {
   expansion = Series.new(shape.ellipsoid(), order)
   expect latitude_at(expansion, expansion.arc(place.latitude())) == place.latitude()
+}
+
+// The proof of that assumes these, and that each step has a greater arc, which series.tests tries.
+test "arcs start at zero, and end no further than the true pole" (shape: Shape) {
+  for order in min_order..=max_order {
+    expansion = Series.new(shape.ellipsoid(), order)
+    expect expansion.arc(0) == 0.0
+    expect latitude_at(expansion, expansion.arc(pole)) == pole
+  }
+}
+
+test "a distance between two arcs gives the nearer latitude" (
+  shape: Shape,
+  order: Order,
+  place: Place,
+) {
+  expansion = Series.new(shape.ellipsoid(), order)
+  from = min(place.latitude(), pole - 1)
+  step = expansion.arc(from + 1) - expansion.arc(from)
+  expect latitude_at(expansion, expansion.arc(from) + 0.45 * step) == from
+  expect latitude_at(expansion, expansion.arc(from) + 0.55 * step) == from + 1
 }
 
 test "every order inverts every degree, on the flattest ellipsoid" {

@@ -51,7 +51,30 @@ fn sum_of_pairs(terms: [F64], gap: Int) -> F64 {
 }
 
 // The arc from the equator in meters, which is negative in the south.
-pub fn Series.arc(self, to: Latitude) -> F64 { @arc_at_radians(latitude.radians(to)) }
+pub fn Series.arc(self, to: Latitude) -> F64 {
+  north = @arc_at_radians(latitude.radians(to.abs()))
+  if to < 0 { -north } else { north }
+}
+
+// Arcs start at zero, grow with each step north, and stay finite. Proofs can't follow the sines, so
+// this is what they assume, and it's tested.
+pub spec fn Series.grows_by_steps(self) -> Bool {
+  @arc(0) == 0.0
+    and @arc(latitude.pole) <= F64.max_value()
+    and every place in 0..latitude.pole { @arc(place) < @arc(place + 1) }
+}
+
+// A latitude further north has a greater arc, however far apart they are and in either hemisphere.
+pub proof fn arcs_increase(series: Series, south: Latitude, north: Latitude) {
+  require series.grows_by_steps(), south < north
+  claim series.arc(south) < series.arc(north)
+  decreases north - south
+
+  if south + 1 < north { arcs_increase(series, south, north - 1) }
+  prove series.arc(north - 1) < series.arc(north) by {
+    if north <= 0 { prove series.arc(-north) < series.arc(-north + 1) }
+  }
+}
 
 // This is generic so that dual numbers can give its derivative.
 pub fn Series.arc_at_radians<T: Elementary>(self, angle: T) -> T {
