@@ -1,4 +1,4 @@
-// Words the answers to both queries, each with its order and its bounds.
+// Words the answers to both queries, and the settings, each with its order and its bounds.
 import ./ellipsoid { Ellipsoid }
 import ./inverse
 import ./latitude { Latitude }
@@ -14,19 +14,54 @@ pub fn Bounds.at(series: Series, place: Latitude) -> Bounds {
   }
 }
 
-pub data Answer { text: Text, bounds: Bounds }
+// A tolerance is judged by `bounds`, so each function that makes an Answer claims that they're the
+// ones in its text.
+pub type Answer { pub readonly text: Text, pub readonly bounds: Bounds }
+
+spec fn ends_with_bounds(text: Str, truncation: Str, rounding: Str) -> Bool {
+  text.ends_with("truncation ≤ {truncation}, rounding ≤ {rounding}")
+}
 
 pub fn for_latitude(series: Series, place: Latitude) -> Answer {
+  claim identical(result.bounds, Bounds.at(series, place))
+  claim result.text.starts_with(
+    "arc {format_length(series.arc(place), series.ellipsoid)} m at {latitude.format(place)} "
+  )
+  claim ends_with_bounds(
+    result.text,
+    in_meters(result.bounds.truncation),
+    in_meters(result.bounds.rounding),
+  )
+
   arc = format_length(series.arc(place), series.ellipsoid)
   bounds = Bounds.at(series, place)
+  truncation = in_meters(bounds.truncation)
+  rounding = in_meters(bounds.rounding)
   text = """
     arc {arc} m at {latitude.format(place)} on {series.ellipsoid.name}
-      order {series.order}, truncation ≤ {bounds.truncation} m, rounding ≤ {bounds.rounding} m
+      order {series.order}, truncation ≤ {truncation}, rounding ≤ {rounding}
     """
   Answer { text, bounds }
 }
 
 pub fn for_distance(series: Series, distance: F64) -> Answer {
+  claim succeeds == inverse.is_on_meridian(series, distance)
+  claim if succeeds {
+    inverse.latitude_at(series, distance) returns found
+      and identical(result.bounds, Bounds.at(series, found))
+      and result.text.starts_with(
+        "latitude {latitude.format(found)} ({latitude.format_decimal(found)}) "
+      )
+  }
+
+  claim if succeeds {
+    ends_with_bounds(
+      result.text,
+      format_angle_bound(result.bounds.truncation, series.ellipsoid),
+      format_angle_bound(result.bounds.rounding, series.ellipsoid),
+    )
+  }
+
   place = inverse.latitude_at(series, distance)
   angle = "{latitude.format(place)} ({latitude.format_decimal(place)})"
   bounds = Bounds.at(series, place)
@@ -39,6 +74,20 @@ pub fn for_distance(series: Series, distance: F64) -> Answer {
   Answer { text, bounds }
 }
 
+// Gives the settings, and the bounds at a pole, which hold at every latitude.
+pub fn for_settings(series: Series) -> Answer {
+  claim identical(result.bounds, Bounds.at(series, latitude.pole))
+  claim result.text.ends_with("truncation ≤ {in_meters(result.bounds.truncation)} everywhere")
+
+  bounds = Bounds.at(series, latitude.pole)
+  settings = "{series.ellipsoid.name}, order {series.order}"
+  Answer { text: "{settings}: truncation ≤ {in_meters(bounds.truncation)} everywhere", bounds }
+}
+
+// Shows a bound or a tolerance exactly. A proof can't see a float's digits, so claims call this
+// too.
+pub fn in_meters(length: F64) -> Text { "{length} m" }
+
 // Shows as many places as give the axis 15 digits. A step of latitude is then at least eight units
 // of the last place, so that printed arcs still increase, and lead back to their own latitudes.
 pub fn format_length(meters: F64, shape: Ellipsoid) -> Text {
@@ -48,8 +97,10 @@ pub fn format_length(meters: F64, shape: Ellipsoid) -> Text {
 
 // A length along the meridian spans the most latitude where the radius of curvature is least.
 fn format_angle_bound(meters: F64, shape: Ellipsoid) -> Text {
+  claim result.ends_with(" ({in_meters(meters)})")
+
   seconds = (meters / shape.min_radius()).to_degrees() * 3600.0
-  "{round_up(seconds)}\" ({meters} m)"
+  "{round_up(seconds)}\" ({in_meters(meters)})"
 }
 
 // Rounds up to two significant digits, so that a bound is still a bound when it's shown.

@@ -73,6 +73,11 @@ test "printed arcs increase with every step" (shape: Shape, order: Order, place:
     < number(for_latitude(expansion, from + 1), 0, 1)
 }
 
+test "a length in meters is shown exactly" (length: F64) {
+  if not length.is_finite() { return }
+  expect in_meters(length).strip_suffix(" m")?.to_float() == length
+}
+
 expect round_up(0.0) == 0.0
 expect round_up(0.12) == 0.12
 expect round_up(0.12000000001) == 0.13

@@ -77,15 +77,7 @@ fn Session.raise_order(edit self) -> Text {
   @use_order(order)
 }
 
-// Gives the settings, and the bounds that hold at every latitude.
-pub fn Session.summary(self) -> Text {
-  bounds = tolerance.worst_bounds(@series.ellipsoid, @series.order)
-  settings = "{@series.ellipsoid.name}, order {@series.order}"
-  @with_verdict(Answer {
-    text: "{settings}: truncation ≤ {bounds.truncation} m everywhere",
-    bounds,
-  })
-}
+pub fn Session.summary(self) -> Text { @with_verdict(answer.for_settings(@series)) }
 
 // Adds a line on how the answer compares with the tolerance, if one is set.
 fn Session.with_verdict(self, found: Answer) -> Text {
