@@ -62,8 +62,10 @@ answered, but the exit code is then 1.
   hemisphere; a distance gives the latitude whose arc is nearest; and every computed arc gives back
   exactly its latitude. Rounding an arc to print it is only tested.
 - `raise` finds the first order, from the current one up, whose computed bound at the pole meets the
-  tolerance. The verdict that a tolerance is met is only given if the two computed bounds add up to
-  no more than it. The wording of the replies is only tested.
+  tolerance.
+- An answer shows the computed arc or latitude for what was asked, and the computed bounds there. If
+  a tolerance is set, it says "meets the tolerance" just when those bounds add up to no more than
+  the tolerance that it names. A reply to a setting is judged likewise by the bounds at the pole.
 - A refused line changes no setting.
 
 ## What's only tested

@@ -1,8 +1,9 @@
 // The calculator's commands, and the settings that they change. It uses no ports.
 import unicode
-import ./answer { Answer }
+import ./answer { Answer, in_meters }
 import ./ellipsoid { Ellipsoid, Preset }
-import ./latitude
+import ./inverse
+import ./latitude { Latitude }
 import ./series { Order, Series, max_order, min_order }
 import ./tolerance { Tolerance }
 
@@ -31,7 +32,30 @@ pub fn Session.new() -> Session {
   Session { series: Series.new(Preset.wgs84.ellipsoid(), default_order) }
 }
 
+// The text is the answer and, if there's a tolerance, the one verdict that's true of its bounds.
+pub spec fn Session.tells_truly(self, text: Str, found: Answer) -> Bool {
+  limit = @tolerance else return text == found.text
+  shown = in_meters(limit)
+  if not (found.bounds.truncation <= limit) {
+    text == "{found.text}\n  doesn't meet the tolerance of {shown}; try raise"
+  } else if found.bounds.truncation + found.bounds.rounding <= limit {
+    text == "{found.text}\n  meets the tolerance of {shown}"
+  } else {
+    text == "{found.text}\n  truncation meets the tolerance of {shown}, but rounding may exceed it"
+  }
+}
+
 pub fn Session.run(edit self, line: Str) -> Reply {
+  // All text but the help is an answer by the current settings, with a true verdict.
+  claim if succeeds and result is :text(text) {
+    text == help
+      or @tells_truly(text, answer.for_settings(@series))
+      or (any place: Latitude { @tells_truly(text, answer.for_latitude(@series, place)) })
+      or (any meters: F64 {
+        answer.for_distance(@series, meters) returns found and @tells_truly(text, found)
+      })
+  }
+
   // A line that's refused changes no setting.
   claim if fails { identical(self, old self) }
 
@@ -53,6 +77,8 @@ pub fn Session.run(edit self, line: Str) -> Reply {
 }
 
 pub fn Session.use_ellipsoid(edit self, shape: Ellipsoid) -> Text {
+  claim @tells_truly(result, answer.for_settings(@series))
+
   @series = Series.new(shape, @series.order)
   @summary()
 }
@@ -77,26 +103,45 @@ fn Session.raise_order(edit self) -> Text {
   @use_order(order)
 }
 
-pub fn Session.summary(self) -> Text { @with_verdict(answer.for_settings(@series)) }
+pub fn Session.summary(self) -> Text {
+  claim @tells_truly(result, answer.for_settings(@series))
+
+  @with_verdict(answer.for_settings(@series))
+}
 
 // Adds a line on how the answer compares with the tolerance, if one is set.
 fn Session.with_verdict(self, found: Answer) -> Text {
+  claim @tells_truly(result, found)
+
   limit = @tolerance else return found.text
+  shown = in_meters(limit)
   verdict = match tolerance.judge(found.bounds, limit) {
-    :met => "meets the tolerance of {limit} m"
-    :truncation_only => "truncation meets the tolerance of {limit} m, but rounding may exceed it"
-    :not_met => "doesn't meet the tolerance of {limit} m; try raise"
+    :met => "meets the tolerance of {shown}"
+    :truncation_only => "truncation meets the tolerance of {shown}, but rounding may exceed it"
+    :not_met => "doesn't meet the tolerance of {shown}; try raise"
   }
 
   "{found.text}\n  {verdict}"
 }
 
 fn Session.answer_latitude(self, text: Str) -> Text {
+  claim succeeds == (latitude.parse(text) returns _)
+  claim if latitude.parse(text) returns typed {
+    succeeds and @tells_truly(result, answer.for_latitude(@series, typed))
+  }
+
   place = latitude.parse(text) catch problem { refuse(problem.message) }
   @with_verdict(answer.for_latitude(@series, place))
 }
 
 fn Session.answer_distance(self, text: Str) -> Text {
+  claim succeeds == (text.to_float() is some(typed) and inverse.is_on_meridian(@series, typed))
+  claim if succeeds {
+    text.to_float() is some(typed)
+      and answer.for_distance(@series, typed) returns expected
+      and @tells_truly(result, expected)
+  }
+
   meters = text.to_float() else refuse("expected a distance in meters, such as 5000000")
   found = answer.for_distance(@series, meters) catch beyond {
     quadrant = answer.format_length(beyond.quadrant, @series.ellipsoid)

@@ -13,7 +13,8 @@ pub type Verdict = met | truncation_only | not_met
 
 pub fn judge(bounds: Bounds, limit: Tolerance) -> Verdict {
   claim (result is :not_met) == not (bounds.truncation <= limit)
-  claim if result is :met { bounds.truncation + bounds.rounding <= limit }
+  claim (result is :met)
+    == (bounds.truncation <= limit and bounds.truncation + bounds.rounding <= limit)
 
   if not (bounds.truncation <= limit) { return :not_met }
   if bounds.truncation + bounds.rounding <= limit { :met } else { :truncation_only }
