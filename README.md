@@ -54,7 +54,8 @@ answered, but the exit code is then 1.
 - No text makes the latitude reader crash or hang.
 - Every latitude that's printed reads back as the same latitude, whether it's in degrees, minutes
   and seconds or in decimal degrees.
-- No ellipsoid is ever used whose flattening isn't strictly between zero and one-half.
+- No ellipsoid is ever used whose flattening isn't strictly between zero and one-half. A typed one
+  whose axis and flattening are in range is accepted, with the numbers that were typed.
 - The search for a latitude ends. A distance is refused just when it's beyond the pole of order 50 by
   more than half the rounding bound, and otherwise gives a latitude on its own side of the equator.
 - Suppose that the computed arcs start at zero, grow with each step north, and don't pass that limit.
@@ -63,6 +64,8 @@ answered, but the exit code is then 1.
   exactly its latitude. Rounding an arc to print it is only tested.
 - `raise` finds the first order, from the current one up, whose computed bound at the pole meets the
   tolerance.
+- Choosing an ellipsoid, an order or a tolerance sets that and nothing else, and `raise` changes only
+  the order. Telling which command a line is, is only tested.
 - An answer shows the computed arc or latitude for what was asked, and the computed bounds there. If
   a tolerance is set, it says "meets the tolerance" just when those bounds add up to no more than
   the tolerance that it names. A reply to a setting is judged likewise by the bounds at the pole.

@@ -37,8 +37,22 @@ pub fn Ellipsoid.new(name: Str, axis: F64, flattening: F64) -> Ellipsoid {
   Ellipsoid { name, axis, flattening }
 }
 
+spec fn typed_flattening(text: Str) -> F64? {
+  inverse = text.strip_prefix("1/") else return text.to_float()
+  1.0 / try inverse.to_float()
+}
+
 // Reads an axis, and a flattening that's either a decimal or a reciprocal such as 1/298.257.
 pub fn parse(axis_text: Str, flattening_text: Str) -> Ellipsoid {
+  claim succeeds
+    == (axis_text.to_float() is some(a)
+      and typed_flattening(flattening_text) is some(f)
+      and min_axis <= a <= max_axis
+      and 0.0 < f < 0.5)
+  claim if succeeds {
+    axis_text.to_float() == result.axis and typed_flattening(flattening_text) == result.flattening
+  }
+
   axis = read_number(axis_text)
   flattening = if flattening_text.strip_prefix("1/") is some(inverse) {
     1.0 / read_number(inverse)

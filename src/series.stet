@@ -29,6 +29,8 @@ pub type Series {
 }
 
 pub fn Series.new(ellipsoid: Ellipsoid, order: Order) -> Series {
+  claim identical(result.ellipsoid, ellipsoid) and result.order == order
+
   n = ellipsoid.third_flattening()
   var terms: List<F64> = [1.0]  // c(j) n^j
   for j in 1..=order { terms.push(terms[j - 1] * -n * F64(2 * j + 1) / F64(2 * j)) }

@@ -77,6 +77,7 @@ pub fn Session.run(edit self, line: Str) -> Reply {
 }
 
 pub fn Session.use_ellipsoid(edit self, shape: Ellipsoid) -> Text {
+  claim identical(self, Session { ..old self, series: Series.new(shape, old @series.order) })
   claim @tells_truly(result, answer.for_settings(@series))
 
   @series = Series.new(shape, @series.order)
@@ -84,16 +85,34 @@ pub fn Session.use_ellipsoid(edit self, shape: Ellipsoid) -> Text {
 }
 
 fn Session.use_order(edit self, order: Order) -> Text {
+  claim identical(self, Session { ..old self, series: Series.new(old @series.ellipsoid, order) })
+  claim @tells_truly(result, answer.for_settings(@series))
+
   @series = Series.new(@series.ellipsoid, order)
   @summary()
 }
 
 fn Session.use_tolerance(edit self, text: Str) -> Text {
+  claim succeeds == (text.to_float() is some(typed) and typed > 0.0)
+  claim if succeeds {
+    text.to_float() is some(typed) and @tolerance is some(limit) and limit == typed
+  }
+
+  claim identical(@series, old @series)
+
   @tolerance = tolerance.parse(text) else refuse("a tolerance must be a positive number of meters")
   @summary()
 }
 
 fn Session.raise_order(edit self) -> Text {
+  // It never lowers the order, and its own reply never says to raise again.
+  claim @series.order >= old @series.order
+  claim identical(@series.ellipsoid, old @series.ellipsoid)
+    and identical(@tolerance, old @tolerance)
+  claim if succeeds {
+    @tolerance is some(wanted) and answer.for_settings(@series).bounds.truncation <= wanted
+  }
+
   limit = @tolerance else refuse("set a tolerance first, as in: tolerance 0.001")
   order = tolerance.lowest_order(@series.ellipsoid, @series.order, limit) else {
     best = tolerance.worst_bounds(@series.ellipsoid, max_order).truncation
