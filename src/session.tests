@@ -1,3 +1,5 @@
+import ./samples { Place, Shape, to_degrees, true_arc }
+
 // Runs the lines in a new session, and returns what the last one prints.
 fn after(lines: [Str]) -> Text {
   var calculator = Session.new(), printed = ""
@@ -73,6 +75,104 @@ test "raise needs a tolerance that some order meets" {
   }
 
   panic("the tolerance was met")
+}
+
+fn Session.ask(edit self, line: Str) -> Text {
+  :text(text) = @run(line) else panic("expected text")
+  text
+}
+
+// Returns the number that follows the first `label` in the text.
+fn figure(text: Str, label: Str) -> F64 {
+  rest = text.cut_text(label).1 else panic("expected {label}")
+  rest.words().first()?.trim_chars(ascii_set("\")")).to_float() else panic("expected a number")
+}
+
+// Returns the truncation and rounding bounds, in meters, that either kind of answer shows.
+fn shown_bounds(text: Str) -> (F64, F64) {
+  if text.starts_with("arc ") {
+    return (figure(text, "truncation ≤ "), figure(text, "rounding ≤ "))
+  }
+
+  (truncation, some(rounding)) = text.lines()[1].cut_text("rounding") else panic("expected bounds")
+  (figure(truncation, "("), figure(rounding, "("))
+}
+
+fn says_met(text: Str) -> Bool { text.contains("\n  meets the tolerance") }
+
+fn just_below(length: F64) -> F64 { F64.from_bits(length.bits() - 1) }
+
+test "the verdict changes exactly at the bounds that are shown" {
+  query = each("60", "-0.001", "distance 7000000", "distance -3")
+  order = "order {each(2, 4, 5)}"
+  (truncation, rounding) = shown_bounds(after([order, query]))
+  for (limit, verdict) in [
+    (just_below(truncation), "doesn't meet"),
+    (truncation, "truncation meets"),
+    (just_below(truncation + rounding), "truncation meets"),
+    (truncation + rounding, "meets"),
+  ] {
+    expect after([order, "tolerance {limit}", query])
+      .lines()[2]
+      .starts_with("  {verdict} the tolerance of {limit} m")
+  }
+}
+
+// A tolerance is this many tenths of a power of ten below the axis, so that it's often near a
+// bound.
+type Tenths = Int where 0 <= it <= 140
+type Step = ellipsoid(Shape) | order(Order) | tolerance(Tenths) | raise
+type Steps = List<Step> where it.size <= 8
+
+// This goes by the printed text alone, and keeps its own copy of the settings.
+test "after any settings, answers are within their bounds, and within a tolerance that's met" (
+  steps: Steps,
+  place: Place,
+) {
+  var calculator = Session.new(), shape = Preset.wgs84.ellipsoid(), order = 4
+  var limit: F64? = none
+  for step in steps {
+    var summary = ""
+    match step {
+      :ellipsoid(sample) => {
+        shape = sample.ellipsoid()
+        summary = calculator.ask("ellipsoid {shape.axis} {shape.flattening}")
+      }
+      :order(chosen) => {
+        order = chosen
+        summary = calculator.ask("order {chosen}")
+      }
+      :tolerance(tenths) => {
+        meters = shape.axis * 10.0.pow(-F64(tenths) / 10.0)
+        limit = meters
+        summary = calculator.ask("tolerance {meters}")
+      }
+      :raise => {
+        summary = calculator.ask("raise") catch _ { continue }
+        raised = summary.cut_text(", order ").1?.cut(':').0.to_int() else panic("expected an order")
+        expect raised >= order and not summary.ends_with("try raise")
+        order = raised
+      }
+    }
+
+    distance = true_arc(shape, to_degrees(place.latitude()))
+    forward = calculator.ask(latitude.format(place.latitude()))
+    backward = calculator.ask("distance {distance}")
+    found = latitude.parse(backward.words().list()[1])
+    for (text, printed) in [
+      (forward, figure(forward, "arc ")),
+      (backward, true_arc(shape, to_degrees(found))),
+    ] {
+      error = (printed - distance).abs()
+      (truncation, rounding) = shown_bounds(text)
+      expect text.contains("\n  order {order}, ")
+      expect error <= truncation + rounding
+      expect truncation <= figure(summary, "truncation ≤ ")
+      expect says_met(text) == (limit is some(meters) and truncation + rounding <= meters)
+      if says_met(summary) { expect says_met(text) }
+      if says_met(text) { expect error <= figure(text, "tolerance of ") }
+    }
+  }
 }
 
 table Word    | text: Str {
