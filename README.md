@@ -65,7 +65,7 @@ answered, but the exit code is then 1.
 - `raise` finds the first order, from the current one up, whose computed bound at the pole meets the
   tolerance.
 - Choosing an ellipsoid, an order or a tolerance sets that and nothing else, and `raise` changes only
-  the order. Telling which command a line is, is only tested.
+  the order. No other line changes a setting. Splitting a command from its values is only tested.
 - An answer shows the computed arc or latitude for what was asked, and the computed bounds there. If
   a tolerance is set, it says "meets the tolerance" just when those bounds add up to no more than
   the tolerance that it names. A reply to a setting is judged likewise by the bounds at the pole.

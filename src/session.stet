@@ -45,6 +45,10 @@ pub spec fn Session.tells_truly(self, text: Str, found: Answer) -> Bool {
   }
 }
 
+pub spec fn starts_with_word(line: Str, word: Str) -> Bool {
+  unicode.trim(line).lower_ascii().word_list().first() == word
+}
+
 pub fn Session.run(edit self, line: Str) -> Reply {
   // All text but the help is an answer by the current settings, with a true verdict.
   claim if succeeds and result is :text(text) {
@@ -58,6 +62,15 @@ pub fn Session.run(edit self, line: Str) -> Reply {
 
   // A line that's refused changes no setting.
   claim if fails { identical(self, old self) }
+
+  // A setting is only changed by a command for it.
+  claim identical(@series, old @series)
+    or starts_with_word(line, "ellipsoid")
+    or starts_with_word(line, "order")
+    or starts_with_word(line, "raise")
+  claim identical(@series.ellipsoid, old @series.ellipsoid) or starts_with_word(line, "ellipsoid")
+  claim @series.order == old @series.order or not starts_with_word(line, "ellipsoid")
+  claim identical(@tolerance, old @tolerance) or starts_with_word(line, "tolerance")
 
   lowered = unicode.trim(line).lower_ascii()
   match lowered.words().list() {

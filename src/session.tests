@@ -28,6 +28,18 @@ test "queries use the ellipsoid and the order that were set" {
     .starts_with("latitude 30°00'00.0000000\"N (30.00000000000°) at 151449.832023167 m on a = 1e6")
 }
 
+test "each way to get help, or to stop" {
+  var calculator = Session.new()
+  expect calculator.run(each("help", "?", "HELP")) == :text(help)
+  expect calculator.run(each("quit", "exit")) == :quit
+}
+
+test "a line is read to its end, however long" {
+  zeros = "0".repeat(5000)
+  expect after(["{zeros}45"]) == after(["45"])
+  expect refusal("90.{zeros}1") == "a latitude must be within 90 degrees of the equator"
+}
+
 test "every preset can be chosen by the name in its row" {
   index = each(0..Preset.all.size)
   name = preset_rows()[index].cut(' ').0
@@ -43,7 +55,7 @@ test "each refusal says what's wrong" {
   expect refusal(each("distance nan", "distance 5km")).starts_with("expected a distance in meters")
   expect refusal("distance -10001966")
     == "that's beyond the pole, which is 10001965.72931273 m from the equator"
-  expect refusal(each("distance 5 km", "order", "north")).ends_with("try help")
+  expect refusal(each("distance 5 km", "tolerance 1 mm", "order", "north")).ends_with("try help")
 }
 
 test "an answer says how it compares with the tolerance" {
@@ -71,6 +83,7 @@ test "raise needs a tolerance that some order meets" {
     == "a tolerance must be a positive number of meters"
   _ = after(["tolerance 1e-300", "raise"]) catch refused {
     expect refused.message.starts_with("no order meets that tolerance; the highest, 50,")
+    expect figure(refused.message, "bound of ") == figure(after(["order 50"]), "truncation ≤ ")
     return
   }
 
