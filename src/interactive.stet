@@ -8,6 +8,13 @@ import ./session { Session }
 
 // Fails with `terminal.NoTerminal`, before it reads or prints anything, if it can't draw the menu.
 pub fn run() {
+  // A reply is printed just as the session worded it.
+  claim before Console.print(printed) {
+    last Session.run returned :text(said) and said == printed
+      or last Session.summary returned summary and summary == printed
+      or last Session.use_ellipsoid returned chosen and chosen == printed
+  }
+
   var calculator = Session.new(), input = prompt.Input.new("> ", [])
   choose_ellipsoid(edit calculator, edit input)
   io.print_error("Type a latitude, or help for the other commands.")

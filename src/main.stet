@@ -15,6 +15,11 @@ Options is cli.Cli
 // Answers each line of standard input, and carries on after one that's refused. Returns 1 if any
 // was, and otherwise 0.
 fn run_lines() -> u8 {
+  // A reply is printed just as the session worded it.
+  claim before Console.print(printed) {
+    last Session.run returned said and (said is :choose_ellipsoid or said == :text(printed))
+  }
+
   var calculator = Session.new(), input = io.stdin(), line_number = 0, exit_code: u8 = 0
   while input.read_line() is some(line) {
     line_number += 1

@@ -21,6 +21,13 @@ test "piped lines are answered, up to quit" with scenarios {
   })
 }
 
+test "a piped answer comes with its verdict" with scenarios {
+  with_tool(() => {
+    expect run_command("", input: "tolerance 1e-6\n45\n").stdout
+      .ends_with("{arc_at_45}  doesn't meet the tolerance of 0.000001 m; try raise\n")
+  })
+}
+
 test "a refused line is named, the rest are answered, and the exit code is 1" with scenarios {
   with_tool(() => {
     expect run_command("", input: "\n45 0 60\n45\n") == CommandResult {
@@ -79,6 +86,21 @@ test "a terminal has a menu of ellipsoids, and a history of lines" with scenario
     press(process, "91\r", "refused: a latitude must be within 90 degrees")
     process.type_text("quit\r")
     expect process.wait_for_exit(1s) == 0
+  })
+}
+
+test "the order and the tolerance outlast the menu" with scenarios {
+  (keys, name) = each(("\u{1b}", "GRS 80"), ("airy\r", "Airy 1830"))
+  with_tool(() => {
+    process = start_at_menu()
+    press(process, "\u{1b}[B\r", "GRS 80, order 4")
+    press(process, "tolerance 0.001\r", "  meets the tolerance of 0.001 m")
+    press(process, "order 2\r", "  doesn't meet the tolerance of 0.001 m")
+    press(process, "ellipsoid\r", "Everest 1830")
+    process.type_text(keys)
+    expect becomes_true(1s, () => screen(process).count("doesn't meet") == 2)
+    press(process, "45\r", "on {name}\n  order 2,")
+    expect screen(process).count("doesn't meet") == 3
   })
 }
 
