@@ -49,13 +49,8 @@ pub proof fn arc_leads_back(series: Series, place: Latitude) {
 
   north = place.abs()
   arcs_lie_between(series, north)
-  if place != 0 { arcs_increase(series, 0, north) }
   prove series.arc(place).abs() == series.arc(north)
   if latitude_at(series, series.arc(place)) returns found {
-    arcs_lie_between(series, found.abs())
-    prove is_nearest(series, found.abs(), series.arc(place).abs())
-    prove miss(series, found.abs(), series.arc(place).abs())
-      <= miss(series, north, series.arc(place).abs())
     only_equals_miss_by_nothing(series.arc(found.abs()), series.arc(north), series.arc(place).abs())
     if found.abs() < north { arcs_increase(series, found.abs(), north) }
     if found.abs() > north { arcs_increase(series, north, found.abs()) }

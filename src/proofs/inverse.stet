@@ -26,7 +26,6 @@ proof fn further_south_misses_more(series: Series, place: Latitude, distance: F6
     miss(series, place, distance) <= miss(series, other, distance)
   } by {
     arcs_lie_between(series, place)
-    arcs_lie_between(series, other)
     if other < place { arcs_increase(series, other, place) }
     further_misses_more(series.arc(place), series.arc(other), distance)
   }
@@ -37,8 +36,6 @@ proof fn further_north_misses_more(series: Series, place: Latitude, distance: F6
   claim every other in place..=pole {
     miss(series, place, distance) <= miss(series, other, distance)
   } by {
-    arcs_lie_between(series, place)
-    arcs_lie_between(series, other)
     if place < other { arcs_increase(series, place, other) }
     further_misses_more(series.arc(place), series.arc(other), distance)
   }
@@ -62,7 +59,6 @@ proof fn a_neighbor_is_nearest(series: Series, below: Latitude, distance: F64) {
     }
   } by {
     arcs_lie_between(series, below)
-    arcs_lie_between(series, below + 1)
     further_south_misses_more(series, below, distance)
     further_north_misses_more(series, below + 1, distance)
   }

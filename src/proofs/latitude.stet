@@ -110,7 +110,6 @@ proof fn decimal_parts_read(text: [u8], is_south: Bool, whole: Int, fraction: In
   }
 
   unsigned = zero_padded(whole, 1) + "." + zero_padded(fraction, decimal_places) + "°"
-  number_reads_back(whole, 1)
   prove read_direction(text).0 == is_south and read_direction(text).1 == unsigned
   decimal_degrees_read(unsigned, whole, fraction)
 }
