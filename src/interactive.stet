@@ -15,6 +15,8 @@ pub fn run() {
       or last Session.use_ellipsoid returned chosen and chosen == printed
   }
 
+  claim never uses Stdout except [Console.print, terminal.prompt, screen_io.ScreenIo]
+
   var calculator = Session.new(), input = prompt.Input.new("> ", [])
   choose_ellipsoid(edit calculator, edit input)
   io.print_error("Type a latitude, or help for the other commands.")

@@ -20,6 +20,8 @@ fn run_lines() -> u8 {
     last Session.run returned said and (said is :choose_ellipsoid or said == :text(printed))
   }
 
+  claim never uses Stdout except [Console.print]
+
   var calculator = Session.new(), input = io.stdin(), line_number = 0, exit_code: u8 = 0
   while input.read_line() is some(line) {
     line_number += 1

@@ -118,6 +118,14 @@ fn Session.use_tolerance(edit self, text: Str) -> Text {
 }
 
 fn Session.raise_order(edit self) -> Text {
+  claim succeeds
+    == (@tolerance is some(wanted)
+      and tolerance.lowest_order(@series.ellipsoid, old @series.order, wanted) is not none)
+  claim if succeeds {
+    @tolerance is some(wanted)
+      and tolerance.lowest_order(@series.ellipsoid, old @series.order, wanted) == @series.order
+  }
+
   // It never lowers the order, and its own reply never says to raise again.
   claim @series.order >= old @series.order
   claim identical(@series.ellipsoid, old @series.ellipsoid)
@@ -201,6 +209,9 @@ fn read_ellipsoid(axis: Str, flattening: Str) -> Ellipsoid {
 }
 
 fn read_order(text: Str) -> Order {
+  claim succeeds == (text.to_int() is some(typed) and min_order <= typed <= max_order)
+  claim if succeeds { text.to_int() == result }
+
   if text.to_int() is some(number) and Order.of(number) is some(order) { return order }
   refuse("the order must be a whole number from {min_order} to {max_order}")
 }

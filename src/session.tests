@@ -115,6 +115,18 @@ fn says_met(text: Str) -> Bool { text.contains("\n  meets the tolerance") }
 
 fn just_below(length: F64) -> F64 { F64.from_bits(length.bits() - 1) }
 
+test "what's printed can be typed back in" (shape: Shape, order: Order, place: Place) {
+  var calculator = Session.new()
+  sample = shape.ellipsoid()
+  _ = calculator.ask("ellipsoid {sample.axis} {sample.flattening}")
+  _ = calculator.ask("order {order}")
+  forward = calculator.ask(latitude.format(place.latitude()))
+  backward = calculator.ask("distance {forward.words().list()[1]}")
+  for printed in backward.words().list()[1..3] {
+    expect calculator.ask(printed.trim_chars(ascii_set("()"))) == forward
+  }
+}
+
 test "the verdict changes exactly at the bounds that are shown" {
   query = each("60", "-0.001", "distance 7000000", "distance -3")
   order = "order {each(2, 4, 5)}"
