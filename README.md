@@ -48,36 +48,58 @@ answered, but the exit code is then 1.
     printf 'ellipsoid clarke1866\n39 13 26.686 N\n' | tmp/main
 
 ## What's proved
+Except where they say so, these don't rule out a crash or a hang.
+
+**Latitudes and ellipsoids**
 - A latitude is refused unless its minutes and seconds are below sixty and its total is within
   ninety degrees. One that passes, with nothing but zeros after a fraction, is accepted, to the
   nearest 0.0000001". Splitting the typed text into those numbers is only tested.
 - No text makes the latitude reader crash or hang.
-- Every latitude that's printed reads back as the same latitude, whether it's in degrees, minutes
-  and seconds or in decimal degrees.
+- The latitude in every answer reads back as the same latitude, whether it's in degrees, minutes and
+  seconds or in decimal degrees.
 - No ellipsoid is ever used whose flattening isn't strictly between zero and one-half. A typed one
   whose axis and flattening are in range is accepted, with the numbers that were typed.
-- The search for a latitude ends. A distance is refused just when it's beyond the pole of order 50 by
-  more than half the rounding bound, and otherwise gives a latitude on its own side of the equator.
-- Suppose that the computed arcs start at zero, grow with each step north, and don't pass that limit.
-  That much is only tested. Then a latitude further north always has a greater arc, in either
-  hemisphere; a distance gives the latitude whose arc is nearest; and every computed arc gives back
-  exactly its latitude. Rounding an arc to print it is only tested.
-- `raise` finds the first order, from the current one up, whose computed bound at the pole meets the
-  tolerance.
-- Choosing an ellipsoid, an order or a tolerance sets that and nothing else, and `raise` changes only
-  the order. No other line changes a setting. Splitting a command from its values is only tested.
-- An answer shows the computed arc or latitude for what was asked, and the computed bounds there. If
-  a tolerance is set, it says "meets the tolerance" just when those bounds add up to no more than
-  the tolerance that it names. A reply to a setting is judged likewise by the bounds at the pole.
-- A refused line changes no setting.
+
+**Arcs and their inverse**
+- A distance is refused just when it's beyond the pole, as computed at order 50, by more than half
+  the rounding bound. Otherwise the search ends, and never on the wrong side of the equator.
+- The next three hold provided that the computed arcs start at zero, grow with each 0.0000001" north
+  of the equator, and stay within that limit. That condition is only tested.
+  - Of any two latitudes, in either hemisphere, the one further north has the greater computed arc.
+  - A distance gives the latitude whose computed arc is nearest to it.
+  - Every computed arc is accepted as a distance, and gives back exactly its latitude. That it still
+    does once it's rounded for printing is only tested.
+
+**Replies and settings**
+- An answer shows the computed arc or latitude, and the computed bounds there, for the current
+  ellipsoid and order. Writing out the digits of a length or a bound is only tested.
+- If a tolerance is set, an answer says "meets the tolerance" just when the two bounds that it shows
+  in meters add up, as F64s, to no more than that tolerance. It says "doesn't meet" just when
+  truncation alone is over it. A reply to a setting is judged in the same way, by the bounds at the
+  pole. That the bounds are true, and greatest at the pole, is only tested.
+- An answer that's printed, to a pipe or a terminal, is printed unchanged. That none is left out is
+  only tested.
+- `raise` goes to the first order, from the current one up, whose computed bound at the pole meets
+  the tolerance. It's refused only if there's no such order or no tolerance.
+- A line changes the ellipsoid only if it starts with `ellipsoid`, the order only with `order` or
+  `raise`, and the tolerance only with `tolerance`. A refused line changes nothing.
+
+Handing a line's words to the right command is only tested.
 
 ## What's only tested
-The truncation bound is derived in src/series.stet, but nothing about the series is proved by
-machine. These are tested on generated ellipsoids, orders and latitudes, up to the ends of their
-ranges:
+The truncation bound is derived in src/series.stet, but the series' values and its bounds rest on
+floating-point sines and powers, and aren't proved by machine. These are tested on generated
+ellipsoids, orders and latitudes, up to the ends of their ranges:
 - Printed arcs and latitudes are within their printed bounds of an independent numerical integral.
+- After any run of settings, an answer that "meets the tolerance" is that close to the integral.
+- A bound is rounded up when it's shown, and one in seconds of arc covers the one in meters.
 - Printed arcs increase with every 0.0000001" of latitude, on one ellipsoid and at one order.
 - A printed arc, typed back in with the same settings, gives exactly its latitude.
+- No run of commands crashes.
 
 The menu, the history and piped input are tested on a simulated machine, and test/run.sh takes the
 built program from pole to pole and back.
+
+## What's checked as it runs
+The program stops, and gives no answer, if a bound isn't finite, or if the search for a latitude is
+given a distance that isn't between the arcs of the equator and the pole. No test has reached either.
