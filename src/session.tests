@@ -67,6 +67,18 @@ test "an answer says how it compares with the tolerance" {
     .ends_with("\n  truncation meets the tolerance of 1e-9 m, but rounding may exceed it")
 }
 
+test "a tolerance that's exactly the sum of the bounds is met" {
+  expect after(["order 3", "tolerance 0.0000432", "3"]).ends_with(
+    "truncation ≤ 0.00004 m, rounding ≤ 0.0000032 m\n  meets the tolerance of 0.0000432 m"
+  )
+}
+
+test "a tolerance that rounding uses up isn't met, however small truncation is" {
+  expect after(["order 50", "tolerance 0.0000032", "45"]).ends_with(
+    "rounding ≤ 0.0000032 m\n  truncation meets the tolerance of 0.0000032 m, but rounding may exceed it"
+  )
+}
+
 test "raise goes as far as it must, and never lowers the order" {
   expect after(["order 2", "tolerance 0.001", "raise"])
     == "WGS 84, order 4: truncation ≤ 0.0000029 m everywhere\n  meets the tolerance of 0.001 m"
