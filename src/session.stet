@@ -38,7 +38,7 @@ pub spec fn Session.tells_truly(self, text: Str, found: Answer) -> Bool {
   shown = in_meters(limit)
   if not (found.bounds.truncation <= limit) {
     text == "{found.text}\n  doesn't meet the tolerance of {shown}; try raise"
-  } else if found.bounds.truncation + found.bounds.rounding <= limit {
+  } else if tolerance.adds_up_within(found.bounds, limit) {
     text == "{found.text}\n  meets the tolerance of {shown}"
   } else {
     text == "{found.text}\n  truncation meets the tolerance of {shown}, but rounding may exceed it"

@@ -1,3 +1,4 @@
+import big
 import ./samples { Place, Shape, to_degrees, true_arc }
 
 // Runs the lines in a new session, and returns what the last one prints.
@@ -123,6 +124,18 @@ fn shown_bounds(text: Str) -> (F64, F64) {
   (figure(truncation, "("), figure(rounding, "("))
 }
 
+// Reads a length back from how it prints, such as 0.0012 or 4.2e-132, in units of 1e-400.
+fn exactly(length: F64) -> big.Integer {
+  printed = "{length}"
+  (mantissa, exponent) = printed.cut('e')
+  (whole, places) = mantissa.cut('.')
+  power = (exponent else "0").to_int() else panic("expected an exponent")
+  zeros = "0".repeat(400 + power - (places else "").size)
+  big.Integer.parse_decimal("{whole}{places else ""}{zeros}") else panic("expected digits")
+}
+
+fn sum_by_hand(first: F64, second: F64) -> big.Integer { exactly(first).add(exactly(second)) }
+
 fn says_met(text: Str) -> Bool { text.contains("\n  meets the tolerance") }
 
 fn just_below(length: F64) -> F64 { F64.from_bits(length.bits() - 1) }
@@ -141,17 +154,39 @@ test "what's printed can be typed back in" (shape: Shape, order: Order, place: P
 
 test "the verdict changes exactly at the bounds that are shown" {
   query = each("60", "-0.001", "distance 7000000", "distance -3")
-  order = "order {each(2, 4, 5)}"
+  order = "order {each(2, 3, 4, 5)}"
   (truncation, rounding) = shown_bounds(after([order, query]))
+  sum = "{sum_by_hand(truncation, rounding)}e-400".to_float() else panic("expected a number")
   for (limit, verdict) in [
     (just_below(truncation), "doesn't meet"),
     (truncation, "truncation meets"),
-    (just_below(truncation + rounding), "truncation meets"),
-    (truncation + rounding, "meets"),
+    (just_below(sum), "truncation meets"),
+    (sum, "meets"),
   ] {
     expect after([order, "tolerance {limit}", query])
       .lines()[2]
       .starts_with("  {verdict} the tolerance of {limit} m")
+  }
+}
+
+// The sum may have more digits than an F64 can hold, so this tries the tolerances on each side.
+test "a tolerance near the sum of the bounds is met just when they add up to no more" (
+  shape: Shape,
+  order: Order,
+  place: Place,
+) {
+  sample = shape.ellipsoid()
+  settings = "ellipsoid {sample.axis} {sample.flattening}"
+  for query in [
+    latitude.format(place.latitude()),
+    "distance {true_arc(sample, to_degrees(place.latitude()))}",
+  ] {
+    (truncation, rounding) = shown_bounds(after([settings, "order {order}", query]))
+    for offset in 0..5 {
+      limit = F64.from_bits((truncation + rounding).bits() - 2 + u64(offset))
+      expect says_met(after([settings, "order {order}", "tolerance {limit}", query]))
+        == (sum_by_hand(truncation, rounding).compare(exactly(limit)) <= 0)
+    }
   }
 }
 
@@ -205,7 +240,9 @@ test "after any settings, answers are within their bounds, and within a toleranc
       expect text.contains("\n  order {order}, ")
       expect error <= truncation + rounding
       expect truncation <= figure(summary, "truncation ≤ ")
-      expect says_met(text) == (limit is some(meters) and truncation + rounding <= meters)
+      expect says_met(text)
+        == (limit is some(meters)
+          and sum_by_hand(truncation, rounding).compare(exactly(meters)) <= 0)
       if says_met(summary) { expect says_met(text) }
       if says_met(text) { expect error <= figure(text, "tolerance of ") }
     }

@@ -11,10 +11,26 @@ pub fn parse(text: Str) -> Tolerance? { Tolerance.of(try text.to_float()) }
 
 pub type Verdict = met | truncation_only | not_met
 
+// Every F64 prints as a whole number of units of this decimal place.
+const finest_place = 400
+
+// The decimal that a length prints as, in those units, if it's finite.
+spec fn printed_value(length: F64) -> Int? {
+  (digits, exponent) = try length.decimal_digits()
+  digits * 10.power(exponent + finest_place)
+}
+
+// Someone who adds up the two printed bounds by hand gets no more than the printed tolerance.
+pub spec fn adds_up_within(bounds: Bounds, limit: Tolerance) -> Bool {
+  printed_value(bounds.truncation) is some(truncation)
+    and printed_value(bounds.rounding) is some(rounding)
+    and printed_value(limit) is some(allowed)
+    and truncation + rounding <= allowed
+}
+
 pub fn judge(bounds: Bounds, limit: Tolerance) -> Verdict {
   claim (result is :not_met) == not (bounds.truncation <= limit)
-  claim (result is :met)
-    == (bounds.truncation <= limit and bounds.truncation + bounds.rounding <= limit)
+  claim (result is :met) == (bounds.truncation <= limit and adds_up_within(bounds, limit))
 
   if not (bounds.truncation <= limit) { return :not_met }
   if bounds.truncation + bounds.rounding <= limit { :met } else { :truncation_only }
