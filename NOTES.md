@@ -30,8 +30,8 @@
   wouldn't meet the tolerance. The order and the tolerance are kept when the ellipsoid changes.
 - A latitude's bounds are given in seconds of arc, and in meters along the meridian. The tolerance
   is compared with the meters.
-- The two bounds are added as F64s. So a tolerance that equals the rounding bound is met when
-  truncation is too small to change the sum. The rounding bound has a fifth to spare, which covers it.
+- A tolerance is read as the nearest F64, and judged as it's then shown. So digits past about the
+  sixteenth don't count.
 - A distance is refused if it's beyond the true pole by more than half the rounding bound. One that
   lies between the series' own pole and the true one gives 90 degrees.
 - Lengths are shown to as many places as give the axis 15 digits. Bounds are rounded up to two.

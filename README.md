@@ -74,7 +74,7 @@ Except where they say so, these don't rule out a crash or a hang.
 - An answer shows the computed arc or latitude, and the computed bounds there, for the current
   ellipsoid and order. Writing out the digits of a length or a bound is only tested.
 - If a tolerance is set, an answer says "meets the tolerance" just when the two bounds that it shows
-  in meters add up, as F64s, to no more than that tolerance. It says "doesn't meet" just when
+  in meters, added exactly, come to no more than that tolerance. It says "doesn't meet" just when
   truncation alone is over it. A reply to a setting is judged in the same way, by the bounds at the
   pole. That the bounds are true, and greatest at the pole, is only tested.
 - An answer that's printed, to a pipe or a terminal, is printed unchanged. That none is left out is

@@ -1,4 +1,5 @@
 // The error that a user can accept, and the order that it takes to meet it.
+import big
 import ./answer { Bounds }
 import ./ellipsoid { Ellipsoid }
 import ./latitude
@@ -17,7 +18,7 @@ const finest_place = 400
 // The decimal that a length prints as, in those units, if it's finite.
 spec fn printed_value(length: F64) -> Int? {
   (digits, exponent) = try length.decimal_digits()
-  digits * 10.power(exponent + finest_place)
+  digits * big.power(10, exponent + finest_place)
 }
 
 // Someone who adds up the two printed bounds by hand gets no more than the printed tolerance.
@@ -33,7 +34,16 @@ pub fn judge(bounds: Bounds, limit: Tolerance) -> Verdict {
   claim (result is :met) == (bounds.truncation <= limit and adds_up_within(bounds, limit))
 
   if not (bounds.truncation <= limit) { return :not_met }
-  if bounds.truncation + bounds.rounding <= limit { :met } else { :truncation_only }
+  total = exactly(bounds.truncation).add(exactly(bounds.rounding))
+  if total.compare(exactly(limit)) <= 0 { :met } else { :truncation_only }
+}
+
+// A sum of F64s is rounded in binary, and can land on the wrong side of a tolerance.
+fn exactly(length: F64) -> big.Integer {
+  claim printed_value(length) == result.value()
+
+  (digits, exponent) = length.decimal_digits() else panic("a bound or a tolerance is finite")
+  big.Integer.from_int(10).pow(exponent + finest_place).mul_int(digits)
 }
 
 // The bounds at a pole, which hold at every latitude.
