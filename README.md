@@ -71,8 +71,9 @@ Except where they say so, these don't rule out a crash or a hang.
     does once it's rounded for printing is only tested.
 
 **Replies and settings**
-- An answer shows the computed arc or latitude, and the computed bounds there, for the current
-  ellipsoid and order. Writing out the digits of a length or a bound is only tested.
+- An answer names the current ellipsoid and order, and shows the arc or latitude that's computed
+  with them, and its bounds. Working out the bounds, and writing the digits of a length or a bound,
+  are only tested.
 - If a tolerance is set, an answer says "meets the tolerance" just when the two bounds that it shows
   in meters, added exactly, come to no more than that tolerance. It says "doesn't meet" just when
   truncation alone is over it. A reply to a setting is judged in the same way, by the bounds at the

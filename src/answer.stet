@@ -22,8 +22,13 @@ spec fn ends_with_bounds(text: Str, truncation: Str, rounding: Str) -> Bool {
   text.ends_with("truncation ≤ {truncation}, rounding ≤ {rounding}")
 }
 
+spec fn names_settings(text: Str, series: Series) -> Bool {
+  text.contains(" on {series.ellipsoid.name}\n  order {series.order}, ")
+}
+
 pub fn for_latitude(series: Series, place: Latitude) -> Answer {
   claim identical(result.bounds, Bounds.at(series, place))
+  claim names_settings(result.text, series)
   claim result.text.starts_with(
     "arc {format_length(series.arc(place), series.ellipsoid)} m at {latitude.format(place)} "
   )
@@ -46,6 +51,7 @@ pub fn for_latitude(series: Series, place: Latitude) -> Answer {
 
 pub fn for_distance(series: Series, distance: F64) -> Answer {
   claim succeeds == inverse.is_on_meridian(series, distance)
+  claim if succeeds { names_settings(result.text, series) }
   claim if succeeds {
     inverse.latitude_at(series, distance) returns found
       and identical(result.bounds, Bounds.at(series, found))
@@ -77,6 +83,7 @@ pub fn for_distance(series: Series, distance: F64) -> Answer {
 // Gives the settings, and the bounds at a pole, which hold at every latitude.
 pub fn for_settings(series: Series) -> Answer {
   claim identical(result.bounds, Bounds.at(series, latitude.pole))
+  claim result.text.starts_with("{series.ellipsoid.name}, order {series.order}: ")
   claim result.text.ends_with("truncation ≤ {in_meters(result.bounds.truncation)} everywhere")
 
   bounds = Bounds.at(series, latitude.pole)

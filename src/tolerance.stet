@@ -65,5 +65,8 @@ pub fn lowest_order(shape: Ellipsoid, from: Order, limit: Tolerance) -> Order? {
 }
 
 fn is_enough(shape: Ellipsoid, order: Order, limit: Tolerance) -> Bool {
+  // It goes by the bound that a reply to a setting shows.
+  claim result == (Bounds.at(Series.new(shape, order), latitude.pole).truncation <= limit)
+
   worst_bounds(shape, order).truncation <= limit
 }
