@@ -71,6 +71,9 @@ Except where they say so, these don't rule out a crash or a hang.
     does once it's rounded for printing is only tested.
 
 **Replies and settings**
+- A line that starts with a digit or a sign is answered for the latitude that it reads as, and
+  `distance` for the number that follows. They're refused only if that latitude or distance is. No
+  line but a blank one is passed over.
 - An answer names the current ellipsoid and order, and shows the arc or latitude that's computed
   with them, and its bounds. Working out the bounds, and writing the digits of a length or a bound,
   are only tested.
@@ -85,7 +88,8 @@ Except where they say so, these don't rule out a crash or a hang.
 - A line changes the ellipsoid only if it starts with `ellipsoid`, the order only with `order` or
   `raise`, and the tolerance only with `tolerance`. A refused line changes nothing.
 
-Handing a line's words to the right command is only tested.
+Handing a setting's words to the right command, and a menu's row to the right ellipsoid, are only
+tested.
 
 ## What's only tested
 The truncation bound is derived in src/series.stet, but the series' values and its bounds rest on

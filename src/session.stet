@@ -45,8 +45,10 @@ pub spec fn Session.tells_truly(self, text: Str, found: Answer) -> Bool {
   }
 }
 
+pub spec fn tidied(line: Str) -> Text { unicode.trim(line).lower_ascii() }
+
 pub spec fn starts_with_word(line: Str, word: Str) -> Bool {
-  unicode.trim(line).lower_ascii().word_list().first() == word
+  tidied(line).word_list().first() == word
 }
 
 pub fn Session.run(edit self, line: Str) -> Reply {
@@ -58,6 +60,29 @@ pub fn Session.run(edit self, line: Str) -> Reply {
       or (any meters: F64 {
         answer.for_distance(@series, meters) returns found and @tells_truly(text, found)
       })
+  }
+
+  // Only a blank line is passed over.
+  claim (succeeds and result is :nothing) == tidied(line).word_list().is_empty()
+
+  // A query is answered for the number that was typed, and is only refused if that's invalid.
+  claim if tidied(line).word_list() is [first, ..] and first[0] is '0'..='9' | '+' | '-' {
+    if latitude.parse(tidied(line)) returns place {
+      succeeds and result is :text(text) and @tells_truly(text, answer.for_latitude(@series, place))
+    } else {
+      fails
+    }
+  }
+
+  claim if tidied(line).word_list() is ["distance", meters] | ["distance", meters, "m"] {
+    if meters.to_float() is some(typed) and inverse.is_on_meridian(@series, typed) {
+      succeeds
+        and result is :text(text)
+        and answer.for_distance(@series, typed) returns found
+        and @tells_truly(text, found)
+    } else {
+      fails
+    }
   }
 
   // A line that's refused changes no setting.
