@@ -87,9 +87,10 @@ Except where they say so, these don't rule out a crash or a hang.
   the tolerance. It's refused only if there's no such order or no tolerance.
 - A line changes the ellipsoid only if it starts with `ellipsoid`, the order only with `order` or
   `raise`, and the tolerance only with `tolerance`. A refused line changes nothing.
+- An order, a tolerance, or an axis and a flattening that's accepted is set to what was typed.
 
-Handing a setting's words to the right command, and a menu's row to the right ellipsoid, are only
-tested.
+That a setting's line reaches its command, and that a name or a menu's row gives the right
+ellipsoid, are only tested.
 
 ## What's only tested
 The truncation bound is derived in src/series.stet, but the series' values and its bounds rest on

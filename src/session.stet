@@ -85,6 +85,18 @@ pub fn Session.run(edit self, line: Str) -> Reply {
     }
   }
 
+  // A setting that's accepted takes the value that was typed.
+  claim if succeeds {
+    match tidied(line).word_list() {
+      ["order", order] => order.to_int() == @series.order
+      ["tolerance", meters] | ["tolerance", meters, "m"] =>
+        meters.to_float() is some(typed) and @tolerance is some(limit) and limit == typed
+      ["ellipsoid", axis, flattening] =>
+        ellipsoid.parse(axis, flattening) returns typed and identical(@series.ellipsoid, typed)
+      else => true
+    }
+  }
+
   // A line that's refused changes no setting.
   claim if fails { identical(self, old self) }
 
