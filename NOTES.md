@@ -4,15 +4,17 @@
 - **Should a tolerance cover rounding too?** The spec's bound is on truncation alone, and at a high
   order it's far below what the arithmetic can deliver. So each answer shows a second bound, for
   rounding. The order is raised for truncation alone, and an answer says so if rounding could still
-  put it outside the tolerance. So on WGS 84 with a tolerance of 0.000004 m, `raise` stays at order 4
-  with that warning, though order 5 would meet it outright. It could go on to such an order instead.
+  put it outside the tolerance. So on WGS 84 with a tolerance of 0.000004 m, `raise` stays at order
+  4 with that warning, though order 5 would meet it outright. It could go on to such an order
+  instead.
 - **Is a step of 0.0000001" fine enough for "increases strictly"?** Latitudes are rounded to it, so
   `45` and `45.00000000001` get the same arc. The alternative is to refuse the extra digits.
-- **Should a final `s` after seconds be refused?** `45 30 15s` is read as south, and the answer shows
-  S. Someone who meant seconds gets a negative arc. Asking for a capital S or a space would stop that.
-- **Should the menu and history be used when the output is piped?** They are, so under
-  `tmp/main | tee log` an answer's later lines are pushed to the right on the screen, though the log
-  is right. Reading plain lines there would mend that, and lose the menu and history.
+- **Should a final `s` after seconds be refused?** `45 30 15s` is read as south, and the answer
+  shows S. Someone who meant seconds gets a negative arc. Asking for a capital S or a space would
+  stop that.
+- **Should the menu and history be used when the output is piped?** They are, so under `tmp/main |
+  tee log` an answer's later lines are pushed to the right on the screen, though the log is right.
+  Reading plain lines there would mend that, and lose the menu and history.
 
 ## Rules that must always hold
 1. An answer is never further from the truth than the bounds that it shows.

@@ -72,8 +72,8 @@ Except where they say so, these don't rule out a crash or a hang.
 
 **Replies and settings**
 - A line that starts with a digit or a sign is answered for the latitude that it reads as, and
-  `distance` for the number that follows. They're refused only if that latitude or distance is. No
-  line but a blank one is passed over.
+  `distance X` or `distance X m` for the number X. They're refused only if that latitude or distance
+  is. No line but a blank one is passed over.
 - An answer names the current ellipsoid and order, and shows the arc or latitude that's computed
   with them, and its bounds. Working out the bounds, and writing the digits of a length or a bound,
   are only tested.
