@@ -1,5 +1,6 @@
 // Inputs that the generated tests share, and a plain model of the arc.
 import ./ellipsoid { Ellipsoid }
+import ./grid { Grid, Unit }
 import ./latitude { Latitude }
 
 type Thousandths = Int where 1 <= it <= 499
@@ -32,6 +33,41 @@ pub fn Place.latitude(self) -> Latitude {
     :near(degrees, offset) =>
       (degrees * latitude.steps_per_degree + offset).clamp(-latitude.pole, latitude.pole)
   }
+}
+
+// A grid, with a false northing of `size` times a ten-thousandth of the greatest that's allowed.
+pub data Layout { origin: Place, scale: Scale, size: Share, unit: Unit }
+
+pub type Scale = least | one | between(u16) | greatest
+pub type Share = Int where -9999 <= it <= 9999
+
+pub fn Scale.value(self) -> F64 {
+  match self {
+    :least => 0.9
+    :one => 1.0
+    :between(part) => 0.9 + 0.2 * F64(part) / 65536.0
+    :greatest => 1.1
+  }
+}
+
+pub table meters_in(unit: Unit) -> F64 {
+  :m    => 1.0
+  :ft   => 0.3048
+  :usft => 1200.0 / 3937.0
+}
+
+pub fn Layout.false_northing(self, shape: Ellipsoid) -> F64 {
+  2.0 * shape.axis * F64(@size) / 10_000.0 / meters_in(@unit)
+}
+
+// What would be typed after `grid`.
+pub fn Layout.typed(self, shape: Ellipsoid) -> Text {
+  origin = latitude.format(@origin.latitude())
+  "{origin}, {@scale.value()}, {@false_northing(shape)} {@unit.name}"
+}
+
+pub fn Layout.grid(self, shape: Ellipsoid) -> Grid {
+  grid.parse(@typed(shape)) catch _ { panic("a sample is invalid") }
 }
 
 // Integrates the textbook radius of curvature, a (1 - e²) / (1 - e² sin² φ)^(3/2), by five-point

@@ -1,0 +1,47 @@
+import ./samples { Layout, Shape }
+
+test "parts that are left off default to 1, 0 and m" {
+  expect parse(each("60", "60, 1", "60,1,0", " 60 n , 1.0 , -0  m ", "60,\u{a0}1")).command()
+    == "grid 60°00'00.0000000\"N, 1, 0 m"
+}
+
+test "the origin is any latitude" {
+  origin = each("-36.5", "36 30 s", "36:30:00 s", "36°30'0\"s", "-36.50000000000001°")
+  expect parse("{origin}, 0.999975, 1640416.6667 usft").command()
+    == "grid 36°30'00.0000000\"S, 0.999975, 1640416.6667 usft"
+}
+
+expect parse("90 s, 0.9").scale == 0.9 and parse("90, 1.1").scale == 1.1
+expect parse("91") fails latitude.Problem.beyond_pole
+expect parse("49 60") fails latitude.Problem.sixty_minutes
+expect parse(each("", ", 1", "north")) fails latitude.Problem.unreadable
+
+expect parse(
+  "49,{each("", " , 5", "9996", "0.89", "1.1000000001", "-1", "nan", "1 m")}"
+) fails Problem.bad_scale
+
+expect parse(
+  "0, 1, {each("", "ft", "5ft", "inf", "1e999", "500 000 m")}"
+) fails Problem.bad_false_northing
+
+expect parse("0, 1, 5 {each("km", "feet", "000")}") fails Problem.bad_unit
+expect parse(each("0, 0.9996, 500,000", "0, 1, 5 m,", "0, 1, 5, ft")) fails Problem.too_many_parts
+
+test "a grid's command sets the same grid" (shape: Shape, layout: Layout) {
+  chosen = layout.grid(shape.ellipsoid())
+  expect chosen.fits(shape.ellipsoid())
+  expect parse(chosen.command().lower_ascii().trim_prefix("grid")) == chosen
+}
+
+test "a false northing may be exactly twice the axis, in any unit, and no more" {
+  (axis, limit, unit) = each(
+    ("6378137", "12756274.", "m"),
+    ("6378206.4", "12756412.8", "m"),
+    ("6378213.4056", "41851794.", "ft"),
+    ("6378000", "41850310.", "usft"),
+  )
+  shape = ellipsoid.parse(axis, "0.003")
+  sign = each("", "-")
+  expect parse("0, 1, {sign}{limit} {unit}").fits(shape)
+  expect not parse("0, 1, {sign}{limit}00000000000000000001 {unit}").fits(shape)
+}
