@@ -11,6 +11,8 @@ pub table Unit | numerator: Int | denominator: Int {
   usft         | 1200           | 3937
 }
 
+pub fn Unit.meters(self) -> F64 { F64(@numerator) / F64(@denominator) }
+
 // The false northing is in `unit`, as every northing is.
 pub type Grid {
   pub readonly origin: Latitude,

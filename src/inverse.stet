@@ -37,6 +37,11 @@ pub fn latitude_at(series: Series, distance: F64) -> Latitude {
     fail BeyondPole { quadrant }
   }
 
+  nearest_either_way(series, distance)
+}
+
+// The same for any finite distance. One that's beyond the series' own pole gives that pole.
+pub fn nearest_either_way(series: Series, distance: F64) -> Latitude {
   north = nearest_latitude(series, distance.abs())
   if distance < 0.0 { -north } else { north }
 }

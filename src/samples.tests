@@ -96,4 +96,9 @@ pub fn true_arc(shape: Ellipsoid, degrees: F64) -> F64 {
   shape.axis * (1.0 - e2) * total * width / 2.0
 }
 
+// The true northing of a latitude in degrees, in meters from the false northing.
+pub fn true_offset(shape: Ellipsoid, origin: F64, scale: F64, degrees: F64) -> F64 {
+  scale * (true_arc(shape, degrees) - true_arc(shape, origin))
+}
+
 pub fn to_degrees(steps: Latitude) -> F64 { F64(steps) / 3.6e10 }

@@ -85,12 +85,16 @@ pub fn Series.arc_at_radians<T: Elementary>(self, angle: T) -> T {
   (sum + angle * @linear) * @scale
 }
 
-// A bound, in meters, on what the terms that were cut off would add to the arc.
+// A bound, in meters, on what the terms that were cut off would add to the arc from the equator.
+pub fn Series.truncation_bound(self, to: Latitude) -> F64 { @truncation_bound_between(0, to) }
+
+// The same for the arc between two latitudes.
 //
 // The sizes of the integrand's terms in n^m add up to (m + 1)(m + 2) / 2 n^m, as in the expansion
-// of (1 - n)^-3. So the error is at most K |φ| times the tail of that expansion, which is summed
-// here in closed form.
-pub fn Series.truncation_bound(self, to: Latitude) -> F64 {
+// of (1 - n)^-3. So the error is at most K times the angle between them, times the tail of that
+// expansion, which is summed here in closed form.
+pub fn Series.truncation_bound_between(self, from: Latitude, to: Latitude) -> F64 {
+  angle = F64((to - from).abs()) * latitude.radians_per_step
   n = @ellipsoid.third_flattening()
   first = F64(@order + 1)
   ratio = n / (1.0 - n)
@@ -98,7 +102,7 @@ pub fn Series.truncation_bound(self, to: Latitude) -> F64 {
   tail = n.powi(@order + 1) * weight / (1.0 - n)
 
   // On a near sphere the tail underflows, and a bound of zero would be false.
-  @scale * latitude.radians(to).abs() * max(tail, 1e-200)
+  @scale * angle * max(tail, 1e-200)
 }
 
 // A bound, in meters along the meridian, on all other error. It's the longest that a step of

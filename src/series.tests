@@ -32,6 +32,22 @@ test "the truncation bound covers the error" (shape: Shape, order: Order, place:
   expect (series.arc(to) - exact).abs() <= series.truncation_bound(to) + 1e-14 * exact.abs()
 }
 
+test "the bound between two latitudes covers the error, and goes by the degrees between them" (
+  shape: Shape,
+  order: Order,
+  first: Place,
+  second: Place,
+) {
+  series = Series.new(shape.ellipsoid(), order)
+  (from, to) = (first.latitude(), second.latitude())
+  exact = true_arc(series.ellipsoid, to_degrees(to)) - true_arc(series.ellipsoid, to_degrees(from))
+  bound = series.truncation_bound_between(from, to)
+  expect (series.arc(to) - series.arc(from) - exact).abs() <= bound + 2e-14 * series.ellipsoid.axis
+
+  per_degree = series.truncation_bound(latitude.steps_per_degree)
+  expect (bound - per_degree * F64((to - from).abs()) / 3.6e10).abs() <= 1e-14 * bound
+}
+
 test "the bound is near the error where the terms don't cancel" {
   series = Series.new(Preset.wgs84.ellipsoid(), each(2, 3))
   error = (series.arc(latitude.steps_per_degree) - true_arc(series.ellipsoid, 1.0)).abs()
