@@ -1,10 +1,13 @@
-// Words the answers to both queries, and the settings, each with its order and its bounds.
+// Words the answers to each query, and the settings, each with its order and its bounds.
 import ./ellipsoid { Ellipsoid }
+import ./exact
+import ./grid { Grid, Unit }
 import ./inverse
 import ./latitude { Latitude }
+import ./northing
 import ./series { Series }
 
-// Bounds in meters along the meridian, rounded up to the figures that are shown.
+// Bounds in meters, rounded up to the figures that are shown.
 pub data Bounds { truncation: F64, rounding: F64 }
 
 pub fn Bounds.at(series: Series, place: Latitude) -> Bounds {
@@ -12,6 +15,22 @@ pub fn Bounds.at(series: Series, place: Latitude) -> Bounds {
     truncation: round_up(series.truncation_bound(place)),
     rounding: round_up(series.rounding_bound()),
   }
+}
+
+// The bounds at a place on a grid. `scale` is the grid's for a northing, and 1 for a latitude.
+pub fn Bounds.on_grid(series: Series, grid: Grid, place: Latitude, scale: F64) -> Bounds {
+  Bounds {
+    truncation: round_up(series.truncation_bound_between(grid.origin, place) * scale),
+    rounding: round_up(northing.rounding_bound(series) * scale),
+  }
+}
+
+// The greatest bounds that any query could show. On a grid they're at the pole that's further from
+// the origin, and are a northing's if the scale is over 1, and otherwise a latitude's.
+pub fn Bounds.greatest(series: Series, grid: Grid?) -> Bounds {
+  chosen = grid else return Bounds.at(series, latitude.pole)
+  far_pole = if chosen.origin < 0 { latitude.pole } else { -latitude.pole }
+  Bounds.on_grid(series, chosen, far_pole, max(chosen.scale, 1.0))
 }
 
 // A tolerance is judged by `bounds`, so each function that makes an Answer claims that they're the
@@ -24,6 +43,10 @@ spec fn ends_with_bounds(text: Str, truncation: Str, rounding: Str) -> Bool {
 
 spec fn names_settings(text: Str, series: Series) -> Bool {
   text.contains(" on {series.ellipsoid.name}\n  order {series.order}, ")
+}
+
+spec fn names_grid_settings(text: Str, series: Series, grid: Grid) -> Bool {
+  text.contains(" on {series.ellipsoid.name}\n  {grid.command()}\n  order {series.order}, ")
 }
 
 pub fn for_latitude(series: Series, place: Latitude) -> Answer {
@@ -80,26 +103,104 @@ pub fn for_distance(series: Series, distance: F64) -> Answer {
   Answer { text, bounds }
 }
 
-// Gives the settings, and the bounds at a pole, which hold at every latitude.
-pub fn for_settings(series: Series) -> Answer {
-  claim identical(result.bounds, Bounds.at(series, latitude.pole))
-  claim result.text.starts_with("{series.ellipsoid.name}, order {series.order}: ")
-  claim result.text.ends_with("truncation ≤ {in_meters(result.bounds.truncation)} everywhere")
+pub fn for_latitude_on_grid(series: Series, grid: Grid, place: Latitude) -> Answer {
+  claim identical(result.bounds, Bounds.on_grid(series, grid, place, grid.scale))
+  claim names_grid_settings(result.text, series, grid)
+  claim result.text.starts_with(
+    "northing {format_northing(northing.at(series, grid, place), series.ellipsoid, grid.unit)} at {latitude.format(place)} "
+  )
+  claim ends_with_bounds(
+    result.text,
+    format_northing_bound(result.bounds.truncation, grid.unit),
+    format_northing_bound(result.bounds.rounding, grid.unit),
+  )
 
-  bounds = Bounds.at(series, latitude.pole)
+  length = format_northing(northing.at(series, grid, place), series.ellipsoid, grid.unit)
+  bounds = Bounds.on_grid(series, grid, place, grid.scale)
+  truncation = format_northing_bound(bounds.truncation, grid.unit)
+  rounding = format_northing_bound(bounds.rounding, grid.unit)
+  text = """
+    northing {length} at {latitude.format(place)} on {series.ellipsoid.name}
+      {grid.command()}
+      order {series.order}, truncation ≤ {truncation}, rounding ≤ {rounding}
+    """
+  Answer { text, bounds }
+}
+
+pub fn for_northing(series: Series, grid: Grid, length: exact.Number) -> Answer {
+  claim succeeds == (northing.latitude_at(series, grid, length) returns _)
+  claim if succeeds { names_grid_settings(result.text, series, grid) }
+  claim if succeeds {
+    northing.latitude_at(series, grid, length) returns found
+      and identical(result.bounds, Bounds.on_grid(series, grid, found, 1.0))
+      and result.text.starts_with(
+        "latitude {latitude.format(found)} ({latitude.format_decimal(found)}) "
+      )
+  }
+
+  claim if succeeds {
+    ends_with_bounds(
+      result.text,
+      format_angle_bound(result.bounds.truncation, series.ellipsoid),
+      format_angle_bound(result.bounds.rounding, series.ellipsoid),
+    )
+  }
+
+  place = northing.latitude_at(series, grid, length)
+  angle = "{latitude.format(place)} ({latitude.format_decimal(place)})"
+  bounds = Bounds.on_grid(series, grid, place, 1.0)
+  truncation = format_angle_bound(bounds.truncation, series.ellipsoid)
+  rounding = format_angle_bound(bounds.rounding, series.ellipsoid)
+  text = """
+    latitude {angle} at northing {length} {grid.unit.name} on {series.ellipsoid.name}
+      {grid.command()}
+      order {series.order}, truncation ≤ {truncation}, rounding ≤ {rounding}
+    """
+  Answer { text, bounds }
+}
+
+// Gives the settings, and the bounds that hold for every query.
+pub fn for_settings(series: Series, grid: Grid?) -> Answer {
+  claim identical(result.bounds, Bounds.greatest(series, grid))
+  claim result.text.starts_with("{series.ellipsoid.name}, order {series.order}: ")
+  claim result.text.ends_with(
+    "truncation ≤ {in_meters(result.bounds.truncation)} everywhere{grid_line(grid)}"
+  )
+
+  bounds = Bounds.greatest(series, grid)
   settings = "{series.ellipsoid.name}, order {series.order}"
-  Answer { text: "{settings}: truncation ≤ {in_meters(bounds.truncation)} everywhere", bounds }
+  text = "{settings}: truncation ≤ {in_meters(bounds.truncation)} everywhere{grid_line(grid)}"
+  Answer { text, bounds }
+}
+
+fn grid_line(grid: Grid?) -> Text {
+  chosen = grid else return ""
+  "\n  {chosen.command()}"
 }
 
 // Shows a bound or a tolerance exactly. A proof can't see a float's digits, so claims call this
 // too.
 pub fn in_meters(length: F64) -> Text { "{length} m" }
 
-// Shows as many places as give the axis 15 digits. A step of latitude is then at least eight units
-// of the last place, so that printed arcs still increase, and lead back to their own latitudes.
-pub fn format_length(meters: F64, shape: Ellipsoid) -> Text {
+pub fn format_length(meters: F64, shape: Ellipsoid) -> Text { meters.to_fixed(places_shown(shape)) }
+
+pub fn format_northing(length: exact.Number, shape: Ellipsoid, unit: Unit) -> Text {
+  "{length.to_fixed(places_shown(shape))} {unit.name}"
+}
+
+// As many places as give the axis 15 digits. A step of latitude is then at least eight units of the
+// last place, or seven at a grid's least scale, so that printed lengths still increase, and lead
+// back to their own latitudes.
+fn places_shown(shape: Ellipsoid) -> Int {
   magnitude = shape.axis.log10().floor().to_int() else panic("an axis is positive and finite")
-  meters.to_fixed(max(14 - magnitude, 0))
+  max(14 - magnitude, 0)
+}
+
+fn format_northing_bound(meters: F64, unit: Unit) -> Text {
+  claim result == in_meters(meters) or result.ends_with(" ({in_meters(meters)})")
+
+  if unit == :m { return in_meters(meters) }
+  "{round_up(meters / unit.meters())} {unit.name} ({in_meters(meters)})"
 }
 
 // A length along the meridian spans the most latitude where the radius of curvature is least.

@@ -1,6 +1,7 @@
 // These read the printed figures, since they're what a user relies on.
 import ./ellipsoid { Preset }
-import ./samples { Place, Shape, to_degrees, true_arc }
+import ./grid as grids
+import ./samples { Layout, Place, Shape, meters_in, to_degrees, true_arc, true_offset }
 import ./series { Order }
 
 fn word(answer: Answer, line: Int, index: Int) -> Text {
@@ -135,4 +136,142 @@ test "a bound in seconds covers its bound in meters, where a meter spans the mos
     seconds = number(answer, 1, index + 1) / meters_per_second
     expect seconds * (1.0 - 1e-14) <= number(answer, 1, index) <= seconds * 1.1 * (1.0 + 1e-14)
   }
+}
+
+test "both answers on a grid, in full" {
+  clarke = Series.new(Preset.clarke1866.ellipsoid(), 4)
+  illinois = grids.parse("36 40 n, 0.999975, 0 usft")
+  expect for_latitude_on_grid(clarke, illinois, latitude.parse("41 52 55")).text == """
+    northing 1899534.21571527 usft at 41°52'55.0000000"N on Clarke 1866
+      grid 36°40'00.0000000"N, 0.999975, 0 usft
+      order 4, truncation ≤ 6e-7 usft (1.8e-7 m), rounding ≤ 0.000016 usft (0.0000047 m)
+    """
+  expect for_northing(clarke, illinois, exactly("1e6")).text == """
+    latitude 39°24'46.1267501"N (39.41281298614°) at northing 1000000 usft on Clarke 1866
+      grid 36°40'00.0000000"N, 0.999975, 0 usft
+      order 4, truncation ≤ 3e-9" (9.1e-8 m), rounding ≤ 1.6e-7" (0.0000047 m)
+    """
+}
+
+fn exactly(text: Str) -> exact.Number { exact.parse(text) else panic("expected a number") }
+
+fn printed_northing(expansion: Series, chosen: Grid, place: Latitude) -> exact.Number {
+  exactly(word(for_latitude_on_grid(expansion, chosen, place), 0, 1))
+}
+
+// A latitude, as text and in degrees, that's up to half a step from the place. The halves come up
+// often, since they use the most of the rounding bound.
+type Nudge = down | up | by(i8)
+
+fn nudged(place: Place, nudge: Nudge) -> (Text, F64) {
+  steps = match nudge {
+    :down => -0.499
+    :up => 0.499
+    :by(part) => F64(part) / 256.0
+  }
+
+  degrees = (to_degrees(place.latitude()) + steps * to_degrees(1)).clamp(-90.0, 90.0)
+  (degrees.to_fixed(18), degrees)
+}
+
+test "answers on a grid are within their bounds of the truth, for the numbers as typed" (
+  shape: Shape,
+  order: Order,
+  layout: Layout,
+  place: Place,
+  nudges: (Nudge, Nudge),
+) {
+  expansion = Series.new(shape.ellipsoid(), order)
+  sample = expansion.ellipsoid
+  (origin_text, origin) = nudged(layout.origin, nudges.0)
+  (latitude_text, degrees) = nudged(place, nudges.1)
+  (scale, start) = (layout.scale.value(), layout.false_northing(sample))
+  chosen = grids.parse("{origin_text}, {scale}, {start} {layout.unit.name}")
+  truth = start + true_offset(sample, origin, scale, degrees) / meters_in(layout.unit)
+
+  forward = for_latitude_on_grid(expansion, chosen, latitude.parse(latitude_text))
+  error = (number(forward, 0, 1) - truth).abs()
+  expect error <= number(forward, 2, 4) + number(forward, 2, if layout.unit == :m { 8 } else { 10 })
+  expect error * meters_in(layout.unit) <= forward.bounds.truncation + forward.bounds.rounding
+
+  backward = for_northing(expansion, chosen, exactly("{truth}"))
+  for found in [to_degrees(latitude.parse(word(backward, 0, 1))), number(backward, 0, 2)] {
+    expect (found - degrees).abs() <= (number(backward, 2, 4) + number(backward, 2, 9)) / 3600.0
+    expect true_offset(sample, found, 1.0, degrees).abs()
+      <= number(backward, 2, 5) + number(backward, 2, 10)
+  }
+}
+
+test "printed northings increase with every step, and lead back to their latitudes" (
+  shape: Shape,
+  order: Order,
+  layout: Layout,
+  place: Place,
+) {
+  expansion = Series.new(shape.ellipsoid(), order)
+  chosen = layout.grid(expansion.ellipsoid)
+  for near in [
+    place.latitude(),
+    chosen.origin,
+    chosen.origin - 1,
+    0,
+    -latitude.pole,
+    latitude.pole,
+  ] {
+    from = near.clamp(-latitude.pole, latitude.pole - 1)
+    below = printed_northing(expansion, chosen, from)
+    above = printed_northing(expansion, chosen, from + 1)
+    expect below.units.compare(above.units) < 0
+    expect latitude.parse(word(for_northing(expansion, chosen, below), 0, 1)) == from
+    expect latitude.parse(word(for_northing(expansion, chosen, above), 0, 1)) == from + 1
+  }
+}
+
+test "the origin's northing is the false northing, even with more digits than an F64 holds" {
+  (axis, typed, shown) = each(
+    ("99", "600.1 ft", "600.1000000000000 ft"),
+    ("99", "-640.1234567890123 usft", "-640.1234567890123 usft"),
+    ("6378137", "41234567.123456784 ft", "41234567.12345678 ft"),
+    ("6378137", "0.000000015", "0.00000002 m"),
+    ("6378137", "-1e-9", "0.00000000 m"),
+    ("1e-15", "1e-15", "0.00000000000000100000000000000 m"),
+    ("1e15", "-6500000000000000.5 ft", "-6500000000000001 ft"),
+  )
+  chosen = grids.parse("{each("0", "49", "90 s")}, 0.9996, {typed}")
+  expect for_latitude_on_grid(
+    Series.new(ellipsoid.parse(axis, "0.3"), 2),
+    chosen,
+    chosen.origin,
+  ).text.starts_with("northing {shown} at ")
+}
+
+test "a northing's truncation bound has the scale, and a latitude's doesn't" (
+  shape: Shape,
+  order: Order,
+  layout: Layout,
+  place: Place,
+) {
+  expansion = Series.new(shape.ellipsoid(), order)
+  chosen = layout.grid(expansion.ellipsoid)
+  to = place.latitude()
+  degrees = F64((to - chosen.origin).abs()) / 3.6e10
+  plain = expansion.truncation_bound(latitude.steps_per_degree) * degrees
+  forward = for_latitude_on_grid(expansion, chosen, to)
+  backward = for_northing(expansion, chosen, printed_northing(expansion, chosen, to))
+  expect is_rounded_up(forward.bounds.truncation, plain * chosen.scale)
+  expect is_rounded_up(backward.bounds.truncation, plain)
+  if chosen.unit != :m {
+    expect is_rounded_up(number(forward, 2, 4), number(forward, 2, 6) / meters_in(chosen.unit))
+    expect is_rounded_up(number(forward, 2, 10), number(forward, 2, 12) / meters_in(chosen.unit))
+  }
+}
+
+fn is_rounded_up(shown: F64, bound: F64) -> Bool {
+  round_up(bound * (1.0 - 1e-14)) <= shown <= round_up(bound * (1.0 + 1e-14))
+}
+
+test "on the listed ellipsoids, a grid's rounding bound stays under 0.00001 m" {
+  expansion = Series.new(each(Preset.all).ellipsoid(), 4)
+  expect for_latitude_on_grid(expansion, grids.parse("90, 1.1"), -latitude.pole).bounds.rounding
+    < 0.00001
 }

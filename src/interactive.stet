@@ -4,7 +4,7 @@ import screen_io
 import terminal
 import extra/prompt
 import ./ellipsoid { Preset }
-import ./session { Session }
+import ./session { Refusal, Session }
 
 // Fails with `terminal.NoTerminal`, before it reads or prints anything, if it can't draw the menu.
 pub fn run() {
@@ -30,7 +30,7 @@ pub fn run() {
     // A paste can hold several lines.
     for line in typed.lines() {
       reply = calculator.run(line) catch refusal {
-        io.print_error("refused: {refusal.message}")
+        report(refusal)
         continue
       }
 
@@ -59,9 +59,16 @@ fn choose_ellipsoid(edit calculator: Session, edit input: prompt.Input) {
   }
 
   if Preset.all.get(index) is some(preset) {
-    Console.print(calculator.use_ellipsoid(preset.ellipsoid()))
+    chosen = calculator.use_ellipsoid(preset.ellipsoid()) catch refusal {
+      report(refusal)
+      return
+    }
+
+    Console.print(chosen)
   } else {
     io.print_error("Add the semi-major axis in meters and the flattening, as in 6378137 1/298.257")
     input.set_text("ellipsoid ")
   }
 }
+
+fn report(refusal: Refusal) { io.print_error("refused: {refusal.message}") }

@@ -104,6 +104,20 @@ test "the order and the tolerance outlast the menu" with scenarios {
   })
 }
 
+test "the menu refuses an ellipsoid that's too small for the grid, and carries on" with scenarios {
+  with_tool(() => {
+    process = start_at_menu()
+    press(process, "\r", "WGS 84, order 4")
+    press(process, "grid 0, 1, 12756274\r", "N, 1, 12756274 m")
+    press(process, "ellipsoid\r", "Everest 1830")
+    press(process, "airy\r", "refused: the grid's false northing would be over twice")
+    press(process, "order 5\r", "WGS 84, order 5")
+    press(process, "ellipsoid\r", "Everest 1830")
+    press(process, "krassovsky\r", "Krassovsky 1940, order 5")
+    expect screen(process).count("grid 0°00'00.0000000\"N, 1, 12756274 m") == 3
+  })
+}
+
 test "the menu's last row leads to typing an ellipsoid" with scenarios {
   with_tool(() => {
     process = start_at_menu()

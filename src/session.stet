@@ -2,6 +2,7 @@
 import unicode
 import ./answer { Answer, in_meters }
 import ./ellipsoid { Ellipsoid, Preset }
+import ./grid { Grid }
 import ./inverse
 import ./latitude { Latitude }
 import ./series { Order, Series, max_order, min_order }
@@ -15,13 +16,17 @@ const help = """
   ellipsoid                    choose among the well-known ellipsoids
   ellipsoid grs80              use one of them by its short name
   ellipsoid 6378137 1/298.257  use this semi-major axis (meters) and flattening
+  grid 49 N, 0.9996, -100000 m set a grid: its origin, scale and false northing,
+                               in m, ft or usft. The defaults are 1, 0 and m
+  grid, grid off               show the settings, or clear the grid
   order 6                      set the order of the series
   tolerance 0.001              set the error that you can accept, in meters
   raise                        raise the order until it meets the tolerance
   help, quit
   """
 
-pub type Session { pub readonly series: Series, tolerance: Tolerance? = none }
+pub type Session { pub readonly series: Series, tolerance: Tolerance? = none, grid: Grid? = none }
+  claim if @grid is some(chosen) { chosen.fits(@series.ellipsoid) }
 
 pub type Reply = nothing | text(Text) | choose_ellipsoid | quit
 
@@ -55,7 +60,7 @@ pub fn Session.run(edit self, line: Str) -> Reply {
   // All text but the help is an answer by the current settings, with a true verdict.
   claim if succeeds and result is :text(text) {
     text == help
-      or @tells_truly(text, answer.for_settings(@series))
+      or @tells_truly(text, answer.for_settings(@series, @grid))
       or (any place: Latitude { @tells_truly(text, answer.for_latitude(@series, place)) })
       or (any meters: F64 {
         answer.for_distance(@series, meters) returns found and @tells_truly(text, found)
@@ -93,6 +98,10 @@ pub fn Session.run(edit self, line: Str) -> Reply {
         meters.to_float() is some(typed) and @tolerance is some(limit) and limit == typed
       ["ellipsoid", axis, flattening] =>
         ellipsoid.parse(axis, flattening) returns typed and identical(@series.ellipsoid, typed)
+      ["grid"] => identical(self, old self)
+      ["grid", "off"] => @grid is none
+      ["grid", ..] =>
+        grid.parse(tidied(line).trim_prefix("grid")) returns typed and identical(@grid, some(typed))
       else => true
     }
   }
@@ -108,6 +117,7 @@ pub fn Session.run(edit self, line: Str) -> Reply {
   claim identical(@series.ellipsoid, old @series.ellipsoid) or starts_with_word(line, "ellipsoid")
   claim @series.order == old @series.order or not starts_with_word(line, "ellipsoid")
   claim identical(@tolerance, old @tolerance) or starts_with_word(line, "tolerance")
+  claim identical(@grid, old @grid) or starts_with_word(line, "grid")
 
   lowered = unicode.trim(line).lower_ascii()
   match lowered.words().list() {
@@ -120,6 +130,9 @@ pub fn Session.run(edit self, line: Str) -> Reply {
     ["order", order] => :text(@use_order(read_order(order)))
     ["tolerance", meters] | ["tolerance", meters, "m"] => :text(@use_tolerance(meters))
     ["raise"] => :text(@raise_order())
+    ["grid"] => :text(@summary())
+    ["grid", "off"] => :text(@use_grid(none))
+    ["grid", ..] => :text(@use_grid(read_grid(lowered.trim_prefix("grid"))))
     ["distance", meters] | ["distance", meters, "m"] => :text(@answer_distance(meters))
     [first, ..] if first[0].is_letter() => refuse("that isn't a command or a latitude; try help")
     else => :text(@answer_latitude(lowered))
@@ -127,16 +140,39 @@ pub fn Session.run(edit self, line: Str) -> Reply {
 }
 
 pub fn Session.use_ellipsoid(edit self, shape: Ellipsoid) -> Text {
-  claim identical(self, Session { ..old self, series: Series.new(shape, old @series.order) })
-  claim @tells_truly(result, answer.for_settings(@series))
+  claim fails == (old @grid is some(chosen) and not chosen.fits(shape))
+  claim if fails { identical(self, old self) }
+  claim if succeeds {
+    identical(self, Session { ..old self, series: Series.new(shape, old @series.order) })
+      and @tells_truly(result, answer.for_settings(@series, @grid))
+  }
+
+  if @grid is some(chosen) and not chosen.fits(shape) {
+    refuse("the grid's false northing would be over twice that semi-major axis; try grid off")
+  }
 
   @series = Series.new(shape, @series.order)
   @summary()
 }
 
+fn Session.use_grid(edit self, wanted: Grid?) -> Text {
+  claim fails == (wanted is some(chosen) and not chosen.fits(old @series.ellipsoid))
+  claim if succeeds {
+    identical(self, Session { ..old self, grid: wanted })
+      and @tells_truly(result, answer.for_settings(@series, @grid))
+  }
+
+  if wanted is some(chosen) and not chosen.fits(@series.ellipsoid) {
+    refuse("a false northing's size can't be over twice the semi-major axis")
+  }
+
+  @grid = wanted
+  @summary()
+}
+
 fn Session.use_order(edit self, order: Order) -> Text {
   claim identical(self, Session { ..old self, series: Series.new(old @series.ellipsoid, order) })
-  claim @tells_truly(result, answer.for_settings(@series))
+  claim @tells_truly(result, answer.for_settings(@series, @grid))
 
   @series = Series.new(@series.ellipsoid, order)
   @summary()
@@ -157,10 +193,11 @@ fn Session.use_tolerance(edit self, text: Str) -> Text {
 fn Session.raise_order(edit self) -> Text {
   claim succeeds
     == (@tolerance is some(wanted)
-      and tolerance.lowest_order(@series.ellipsoid, old @series.order, wanted) is not none)
+      and tolerance.lowest_order(@series.ellipsoid, @grid, old @series.order, wanted) is not none)
   claim if succeeds {
     @tolerance is some(wanted)
-      and tolerance.lowest_order(@series.ellipsoid, old @series.order, wanted) == @series.order
+      and tolerance.lowest_order(@series.ellipsoid, @grid, old @series.order, wanted)
+        == @series.order
   }
 
   // It never lowers the order, and its own reply never says to raise again.
@@ -168,12 +205,12 @@ fn Session.raise_order(edit self) -> Text {
   claim identical(@series.ellipsoid, old @series.ellipsoid)
     and identical(@tolerance, old @tolerance)
   claim if succeeds {
-    @tolerance is some(wanted) and answer.for_settings(@series).bounds.truncation <= wanted
+    @tolerance is some(wanted) and answer.for_settings(@series, @grid).bounds.truncation <= wanted
   }
 
   limit = @tolerance else refuse("set a tolerance first, as in: tolerance 0.001")
-  order = tolerance.lowest_order(@series.ellipsoid, @series.order, limit) else {
-    best = tolerance.worst_bounds(@series.ellipsoid, max_order).truncation
+  order = tolerance.lowest_order(@series.ellipsoid, @grid, @series.order, limit) else {
+    best = tolerance.worst_bounds(@series.ellipsoid, @grid, max_order).truncation
     refuse("no order meets that tolerance; the highest, {max_order}, has a bound of {best} m")
   }
 
@@ -181,9 +218,9 @@ fn Session.raise_order(edit self) -> Text {
 }
 
 pub fn Session.summary(self) -> Text {
-  claim @tells_truly(result, answer.for_settings(@series))
+  claim @tells_truly(result, answer.for_settings(@series, @grid))
 
-  @with_verdict(answer.for_settings(@series))
+  @with_verdict(answer.for_settings(@series, @grid))
 }
 
 // Adds a line on how the answer compares with the tolerance, if one is set.
@@ -243,6 +280,15 @@ fn read_preset(name: Str) -> Preset {
 
 fn read_ellipsoid(axis: Str, flattening: Str) -> Ellipsoid {
   ellipsoid.parse(axis, flattening) catch problem { refuse(problem.message) }
+}
+
+fn read_grid(text: Str) -> Grid {
+  grid.parse(text) catch problem {
+    match problem {
+      latitude.Problem(in_origin) => refuse("in the grid's origin, {in_origin.message}")
+      grid.Problem(other) => refuse(other.message)
+    }
+  }
 }
 
 fn read_order(text: Str) -> Order {

@@ -103,6 +103,67 @@ test "raise needs a tolerance that some order meets" {
   panic("the tolerance was met")
 }
 
+test "each reply to a setting has the grid second, and keeps it" {
+  setting = each("grid", "order 3", "ellipsoid airy", "ellipsoid 1e5 0.1", "tolerance 1", "raise")
+  reply = after(["tolerance 1e5", "GRID 49n,0.9996012717 , -1e5  USFT", setting])
+  lines = reply.lines()
+  expect lines.size == 3 and lines[0].ends_with(" m everywhere")
+  expect lines[1] == "  grid 49°00'00.0000000\"N, 0.9996012717, -100000 usft"
+}
+
+expect after(["order 3", "grid"]) == after(["order 3"])
+expect after(["order 3", each("grid 49", "help"), "Grid Off"]) == after(["order 3"])
+expect after(["grid 49, 1.1, 5 ft", "grid 60"]) == after(["grid 60, 1, 0 m"])
+
+test "a grid's refusal says what's wrong" {
+  expect refusal("grid 49 60") == "in the grid's origin, minutes must be below 60"
+  expect refusal("grid 49, 9996") == "a grid's scale must be a number from 0.9 to 1.1"
+  expect refusal("grid 0, 1, -12756275").starts_with("a false northing's size can't be over twice")
+  expect refusal(each("grid off, 1", "grid on")).starts_with("in the grid's origin, expected")
+}
+
+test "a grid's bound everywhere is at the further pole, and raise goes by it" {
+  var calculator = session_after(["order 2", "tolerance 0.0015"])
+  expect calculator.ask("raise").starts_with("WGS 84, order 3:")
+  expect calculator.ask("grid 49") == """
+    WGS 84, order 3: truncation ≤ 0.0019 m everywhere
+      grid 49°00'00.0000000"N, 1, 0 m
+      doesn't meet the tolerance of 0.0015 m; try raise
+    """
+  expect calculator.ask("raise").starts_with("WGS 84, order 4: truncation ≤ 0.0000044 m everywhere")
+  expect calculator.ask("90 S").ends_with("\n  meets the tolerance of 0.0015 m")
+}
+
+test "a scale over 1 raises the bound everywhere, and one under 1 doesn't lower it" {
+  (scale, bound) = each(("0.9", 0.95), ("1", 0.95), ("1.1", 1.1))
+  expect figure(after(["order 2", "grid {each("90", "-90")}, {scale}"]), "truncation ≤ ") == bound
+}
+
+test "a raise that's refused gives the grid's best bound" {
+  var calculator = session_after(["grid 90", "tolerance 1e-300"])
+  best = figure(after(["grid 90", "order 50"]), "truncation ≤ ")
+  expect calculator.refusal("raise").ends_with("has a bound of {best} m")
+}
+
+test "an ellipsoid is refused while the false northing would be over twice its axis" {
+  var calculator = session_after(["grid 0, 1.1, -12756274", "grid 0, 0.9, 26246666.667 usft"])
+  expect calculator.refusal("ellipsoid 3396190 1/169.894").ends_with("try grid off")
+  expect calculator.ask("grid").starts_with("WGS 84, ")
+  _ = calculator.ask("grid off")
+  expect calculator.ask("ellipsoid 3396190 1/169.894").starts_with("a = 3396190 m")
+}
+
+fn session_after(lines: [Str]) -> Session {
+  var calculator = Session.new()
+  for line in lines { _ = calculator.ask(line) }
+  calculator
+}
+
+fn Session.refusal(edit self, line: Str) -> Text {
+  _ = @run(line) catch refused { return refused.message }
+  panic("the line was accepted")
+}
+
 fn Session.ask(edit self, line: Str) -> Text {
   :text(text) = @run(line) else panic("expected text")
   text

@@ -2,7 +2,7 @@
 import big
 import ./answer { Bounds }
 import ./ellipsoid { Ellipsoid }
-import ./latitude
+import ./grid { Grid }
 import ./series { Order, Series, max_order }
 
 // In meters along the meridian.
@@ -46,27 +46,29 @@ fn exactly(length: F64) -> big.Integer {
   big.Integer.from_int(10).pow(exponent + finest_place).mul_int(digits)
 }
 
-// The bounds at a pole, which hold at every latitude.
-pub fn worst_bounds(shape: Ellipsoid, order: Order) -> Bounds {
-  Bounds.at(Series.new(shape, order), latitude.pole)
+// The bounds that hold for every query.
+pub fn worst_bounds(shape: Ellipsoid, grid: Grid?, order: Order) -> Bounds {
+  Bounds.greatest(Series.new(shape, order), grid)
 }
 
 // Returns the first order, starting at `from`, whose truncation meets the tolerance everywhere.
 // One order has to serve the whole meridian, or an arc could shrink where the order changes.
-pub fn lowest_order(shape: Ellipsoid, from: Order, limit: Tolerance) -> Order? {
-  claim if result is some(order) { order >= from and is_enough(shape, order, limit) }
-  claim every order in from..(result else max_order + 1) { not is_enough(shape, order, limit) }
+pub fn lowest_order(shape: Ellipsoid, grid: Grid?, from: Order, limit: Tolerance) -> Order? {
+  claim if result is some(order) { order >= from and is_enough(shape, grid, order, limit) }
+  claim every order in from..(result else max_order + 1) {
+    not is_enough(shape, grid, order, limit)
+  }
 
   for order in from..=max_order {
-    if is_enough(shape, order, limit) { return order }
+    if is_enough(shape, grid, order, limit) { return order }
   }
 
   none
 }
 
-fn is_enough(shape: Ellipsoid, order: Order, limit: Tolerance) -> Bool {
+fn is_enough(shape: Ellipsoid, grid: Grid?, order: Order, limit: Tolerance) -> Bool {
   // It goes by the bound that a reply to a setting shows.
-  claim result == (Bounds.at(Series.new(shape, order), latitude.pole).truncation <= limit)
+  claim result == (Bounds.greatest(Series.new(shape, order), grid).truncation <= limit)
 
-  worst_bounds(shape, order).truncation <= limit
+  worst_bounds(shape, grid, order).truncation <= limit
 }

@@ -7,11 +7,11 @@ expect judge(Bounds { truncation: 1.1, rounding: 0.0 }, 1.0) == :not_met
 
 test "the orders that the Earth needs" {
   earth = Preset.wgs84.ellipsoid()
-  expect lowest_order(earth, 2, 1.0) == 2
-  expect lowest_order(earth, 2, 0.0012) == 3
-  expect lowest_order(earth, 2, 0.00119) == 4
-  expect lowest_order(earth, 2, 1e-9) == 6
-  expect lowest_order(earth, 2, 1e-300) is none
+  expect lowest_order(earth, none, 2, 1.0) == 2
+  expect lowest_order(earth, none, 2, 0.0012) == 3
+  expect lowest_order(earth, none, 2, 0.00119) == 4
+  expect lowest_order(earth, none, 2, 1e-9) == 6
+  expect lowest_order(earth, none, 2, 1e-300) is none
 }
 
 type Digits = Int where 0 <= it <= 20
@@ -23,7 +23,7 @@ test "after a raise, truncation meets the tolerance everywhere, and met is true"
 ) {
   shape = sample.ellipsoid()
   limit = shape.axis * F64.from_decimal(1, -digits)
-  order = lowest_order(shape, 2, limit) else panic("no order is enough")
+  order = lowest_order(shape, none, 2, limit) else panic("no order is enough")
   expansion = Series.new(shape, order)
   to = place.latitude()
   verdict = judge(Bounds.at(expansion, to), limit)
