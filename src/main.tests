@@ -40,6 +40,25 @@ test "a refused line is named, the rest are answered, and the exit code is 1" wi
   })
 }
 
+test "a refused grid or northing changes nothing, and the exit code is 1" with scenarios {
+  refused = [
+    "northing 5",
+    "grid 91",
+    "grid 49 60",
+    "grid 49, 9996",
+    "grid 49, 0.89",
+    "grid 49, , 5",
+    "grid 0, 0.9996, 500,000",
+    "grid 0, 1, 5 km",
+    "grid 0, 1, 12756275",
+  ]
+  with_tool(() => {
+    run = run_command("", input: "{refused.join("\n")}\n45\n")
+    expect run.exit_code == 1 and run.stdout == arc_at_45
+    expect run.stderr.lines().size == refused.size
+  })
+}
+
 test "each answer comes before the next line is read" with scenarios {
   with_tool(() => {
     process = start_command("")

@@ -2,6 +2,7 @@
 import unicode
 import ./answer { Answer, in_meters }
 import ./ellipsoid { Ellipsoid, Preset }
+import ./exact
 import ./grid { Grid }
 import ./inverse
 import ./latitude { Latitude }
@@ -16,13 +17,17 @@ const help = """
   ellipsoid                    choose among the well-known ellipsoids
   ellipsoid grs80              use one of them by its short name
   ellipsoid 6378137 1/298.257  use this semi-major axis (meters) and flattening
-  grid 49 N, 0.9996, -100000 m set a grid: its origin, scale and false northing,
-                               in m, ft or usft. The defaults are 1, 0 and m
-  grid, grid off               show the settings, or clear the grid
   order 6                      set the order of the series
   tolerance 0.001              set the error that you can accept, in meters
   raise                        raise the order until it meets the tolerance
   help, quit
+
+  While a transverse Mercator grid is set, a latitude is answered with its
+  northing. These northings hold only on the central meridian.
+  grid 49 N, 0.9996, -10000 m  set its origin, scale, false northing and unit
+  grid 49                      the defaults are 1, 0 and m (or use ft or usft)
+  northing 1000000             the latitude at that northing, in the grid's unit
+  grid, grid off               show the settings, or clear the grid
   """
 
 pub type Session { pub readonly series: Series, tolerance: Tolerance? = none, grid: Grid? = none }
@@ -50,6 +55,21 @@ pub spec fn Session.tells_truly(self, text: Str, found: Answer) -> Bool {
   }
 }
 
+// A latitude is answered with its northing if there's a grid, and otherwise with its arc.
+pub fn Session.for_latitude(self, place: Latitude) -> Answer {
+  claim identical(
+    result,
+    if @grid is some(chosen) {
+      answer.for_latitude_on_grid(@series, chosen, place)
+    } else {
+      answer.for_latitude(@series, place)
+    },
+  )
+
+  chosen = @grid else return answer.for_latitude(@series, place)
+  answer.for_latitude_on_grid(@series, chosen, place)
+}
+
 pub spec fn tidied(line: Str) -> Text { unicode.trim(line).lower_ascii() }
 
 pub spec fn starts_with_word(line: Str, word: Str) -> Bool {
@@ -61,9 +81,14 @@ pub fn Session.run(edit self, line: Str) -> Reply {
   claim if succeeds and result is :text(text) {
     text == help
       or @tells_truly(text, answer.for_settings(@series, @grid))
-      or (any place: Latitude { @tells_truly(text, answer.for_latitude(@series, place)) })
+      or (any place: Latitude { @tells_truly(text, @for_latitude(place)) })
       or (any meters: F64 {
         answer.for_distance(@series, meters) returns found and @tells_truly(text, found)
+      })
+      or (any length: exact.Number {
+        @grid is some(chosen)
+          and answer.for_northing(@series, chosen, length) returns found
+          and @tells_truly(text, found)
       })
   }
 
@@ -73,7 +98,7 @@ pub fn Session.run(edit self, line: Str) -> Reply {
   // A query is answered for the number that was typed, and is only refused if that's invalid.
   claim if tidied(line).word_list() is [first, ..] and first[0] is '0'..='9' | '+' | '-' {
     if latitude.parse(tidied(line)) returns place {
-      succeeds and result is :text(text) and @tells_truly(text, answer.for_latitude(@series, place))
+      succeeds and result is :text(text) and @tells_truly(text, @for_latitude(place))
     } else {
       fails
     }
@@ -85,6 +110,17 @@ pub fn Session.run(edit self, line: Str) -> Reply {
         and result is :text(text)
         and answer.for_distance(@series, typed) returns found
         and @tells_truly(text, found)
+    } else {
+      fails
+    }
+  }
+
+  claim if tidied(line).word_list() is ["northing", length] | ["northing", length, _] {
+    if @grid is some(chosen)
+        and (tidied(line).word_list() is [_, _] or tidied(line).word_list()[2] == chosen.unit.name)
+        and exact.parse(length) is some(typed)
+        and answer.for_northing(@series, chosen, typed) returns found {
+      succeeds and result is :text(text) and @tells_truly(text, found)
     } else {
       fails
     }
@@ -134,6 +170,8 @@ pub fn Session.run(edit self, line: Str) -> Reply {
     ["grid", "off"] => :text(@use_grid(none))
     ["grid", ..] => :text(@use_grid(read_grid(lowered.trim_prefix("grid"))))
     ["distance", meters] | ["distance", meters, "m"] => :text(@answer_distance(meters))
+    ["northing", length] => :text(@answer_northing(length, none))
+    ["northing", length, unit] => :text(@answer_northing(length, unit))
     [first, ..] if first[0].is_letter() => refuse("that isn't a command or a latitude; try help")
     else => :text(@answer_latitude(lowered))
   }
@@ -241,11 +279,11 @@ fn Session.with_verdict(self, found: Answer) -> Text {
 fn Session.answer_latitude(self, text: Str) -> Text {
   claim succeeds == (latitude.parse(text) returns _)
   claim if latitude.parse(text) returns typed {
-    succeeds and @tells_truly(result, answer.for_latitude(@series, typed))
+    succeeds and @tells_truly(result, @for_latitude(typed))
   }
 
   place = latitude.parse(text) catch problem { refuse(problem.message) }
-  @with_verdict(answer.for_latitude(@series, place))
+  @with_verdict(@for_latitude(place))
 }
 
 fn Session.answer_distance(self, text: Str) -> Text {
@@ -260,6 +298,31 @@ fn Session.answer_distance(self, text: Str) -> Text {
   found = answer.for_distance(@series, meters) catch beyond {
     quadrant = answer.format_length(beyond.quadrant, @series.ellipsoid)
     refuse("that's beyond the pole, which is {quadrant} m from the equator")
+  }
+
+  @with_verdict(found)
+}
+
+fn Session.answer_northing(self, text: Str, unit: Str?) -> Text {
+  claim if @grid is some(chosen)
+      and (unit is none or unit == chosen.unit.name)
+      and exact.parse(text) is some(typed)
+      and answer.for_northing(@series, chosen, typed) returns expected {
+    succeeds and @tells_truly(result, expected)
+  } else {
+    fails
+  }
+
+  chosen = @grid else refuse("set a grid first, as in: grid 49 N, 0.9996, -100000 m")
+  length = exact.parse(text) else refuse("expected a northing, such as 1000000")
+  if unit is some(name) and name != chosen.unit.name {
+    refuse("this grid's northings are in {chosen.unit.name}")
+  }
+
+  found = answer.for_northing(@series, chosen, length) catch beyond {
+    south = answer.format_northing(beyond.south, @series.ellipsoid, chosen.unit)
+    north = answer.format_northing(beyond.north, @series.ellipsoid, chosen.unit)
+    refuse("that's beyond the pole; this grid's northings run from {south} to {north}")
   }
 
   @with_verdict(found)

@@ -17,6 +17,7 @@ fn refusal(line: Str) -> Text {
 }
 
 expect after(["help"]).lines().all(line => line.char_count() <= 80)
+expect after(["help"]).contains("only on the central meridian")
 expect after(["order 3"]) == "WGS 84, order 3: truncation ≤ 0.0012 m everywhere"
 expect after(["order 3", "  Ellipsoid  GRS80 "]).starts_with("GRS 80, order 3:")
 expect after(["ellipsoid 1000 1/4", "order 9"]).starts_with("a = 1000 m, f = 1/4, order 9:")
@@ -151,6 +152,98 @@ test "an ellipsoid is refused while the false northing would be over twice its a
   expect calculator.ask("grid").starts_with("WGS 84, ")
   _ = calculator.ask("grid off")
   expect calculator.ask("ellipsoid 3396190 1/169.894").starts_with("a = 3396190 m")
+}
+
+// The answer's northing is within the bounds that it shows of the true one, in the grid's unit.
+fn is_northing(text: Str, truth: F64, unit: Str) -> Bool {
+  (figure(text, "northing ") - truth).abs()
+      <= figure(text, "truncation ≤ ") + figure(text, "rounding ≤ ")
+    and text.words().get(2) == unit
+}
+
+// The same for a latitude, in seconds of arc.
+fn is_latitude(text: Str, truth: Str) -> Bool {
+  steps = latitude.parse(text.words().list()[1]) - latitude.parse(truth)
+  F64(steps.abs()) / 1e7 <= figure(text, "truncation ≤ ") + figure(text, "rounding ≤ ")
+}
+
+fn Session.type_back(edit self, forward: Str) -> Text { @ask(forward.cut_text(" at ").0) }
+
+test "the British national grid" {
+  var calculator = session_after(["ellipsoid airy", "grid 49 N, 0.9996012717, -100000 m"])
+  forward = calculator.ask("52 39 27.2531 N")
+  expect is_northing(forward, 306688.29595054, "m")
+  expect forward.lines()[1] == "  grid 49°00'00.0000000\"N, 0.9996012717, -100000 m"
+  expect calculator.type_back(forward).starts_with("latitude 52°39'27.2531000\"N ")
+  expect calculator.ask("49").starts_with("northing -100000.00000000 m at ")
+  expect is_latitude(calculator.ask("northing 1000000"), "58 53 15.8897823 N")
+  _ = calculator.ask("ellipsoid wgs84")
+  expect is_northing(calculator.ask("52 39 27.2531 N"), 306723.88833505, "m")
+}
+
+test "a southern UTM zone, where a distance is still from the equator" {
+  var calculator = session_after(["grid 0, 0.9996, 10000000"])
+  expect is_northing(calculator.ask("33 51 35.9 S"), 6253369.84784325, "m")
+  expect is_latitude(calculator.ask("northing 6000000 m"), "36 08 40.9851557 S")
+  expect calculator.refusal("northing 0")
+    == "that's beyond the pole; this grid's northings run from 2035.05697900 m to 19997964.94302100 m"
+  expect calculator.ask("distance 5000000") == after(["distance 5000000"])
+}
+
+test "a state plane zone, in either foot" {
+  var calculator = session_after(["ellipsoid clarke1866", "grid 36 40 N, 0.999975, 0 usft"])
+  expect is_northing(calculator.ask("41 52 55"), 1899534.21571521, "usft")
+  query = each("northing 1000000", "northing 1000000 usft", "Northing 1e6 USFT")
+  expect is_latitude(calculator.ask(query), "39 24 46.1267501 N")
+  expect calculator.refusal("northing 1000000 {each("ft", "m", "km")}")
+    == "this grid's northings are in usft"
+  _ = calculator.ask("grid 36 40 N, 0.999975, 0 FT")
+  expect is_northing(calculator.ask("41 52 55"), 1899538.01479124, "ft")
+}
+
+test "a short line has small bounds, even at order 2" {
+  var calculator = session_after(["order 2", "tolerance 0.001", "grid 60"])
+  for (query, truth) in [("60 0 30", 928.43631890), ("59 59 30", -928.43513867)] {
+    text = calculator.ask(query)
+    expect is_northing(text, truth, "m")
+    expect text.contains("truncation ≤ 0.000044 m,") and says_met(text)
+  }
+
+  _ = calculator.ask("grid off")
+  expect calculator.ask("60 0 30") == """
+    arc 6655001.32911110 m at 60°00'30.0000000"N on WGS 84
+      order 2, truncation ≤ 0.32 m, rounding ≤ 0.0000032 m
+      doesn't meet the tolerance of 0.001 m; try raise
+    """
+}
+
+test "at a low order, both the printed poles and the true ones are accepted" {
+  var calculator = session_after(["order 2", "grid 49"])
+  south = calculator.ask("90 S")
+  expect (figure(south, "northing ") + 15431593.425).abs() < 0.001
+  expect calculator.type_back(south).starts_with("latitude 90°00'00.0000000\"S ")
+  expect is_latitude(calculator.ask("northing -15431593.36156"), "90 S")
+  expect calculator.ask("northing 4572338.097").starts_with("latitude 90°00'00.0000000\"N ")
+
+  range = calculator.refusal(each("northing 4572339", "northing -15431595"))
+  expect (figure(range, " from ") + 15431593.36156).abs() < 1e-5
+  expect (figure(range, " to ") - 4572338.09706).abs() < 1e-5
+}
+
+test "a northing needs a grid and a number" {
+  expect refusal("northing 5").starts_with("set a grid first")
+  var calculator = session_after(["grid 49"])
+  expect calculator.refusal("northing {each("5m", "nan", "1e999", "500,000")}")
+    .starts_with("expected a northing")
+  expect calculator.refusal(each("northing", "northing 5 m m")).ends_with("try help")
+}
+
+test "in feet, a tolerance is judged by the meters that are shown" {
+  settings = "grid 49, 1, 0 ft"
+  expect after([settings, "tolerance 0.0000047", "49"]).ends_with(
+    "truncation ≤ 0 ft (0 m), rounding ≤ 0.000016 ft (0.0000047 m)\n  meets the tolerance of 0.0000047 m"
+  )
+  expect after([settings, "tolerance 0.00000469", "49"]).ends_with("but rounding may exceed it")
 }
 
 fn session_after(lines: [Str]) -> Session {
