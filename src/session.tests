@@ -1,5 +1,5 @@
 import big
-import ./samples { Place, Shape, to_degrees, true_arc }
+import ./samples { Layout, Place, Shape, meters_in, to_degrees, true_arc, true_offset }
 
 // Runs the lines in a new session, and returns what the last one prints.
 fn after(lines: [Str]) -> Text {
@@ -268,13 +268,14 @@ fn figure(text: Str, label: Str) -> F64 {
   rest.words().first()?.trim_chars(ascii_set("\")")).to_float() else panic("expected a number")
 }
 
-// Returns the truncation and rounding bounds, in meters, that either kind of answer shows.
+// Returns the truncation and rounding bounds, in meters, that any kind of answer shows.
 fn shown_bounds(text: Str) -> (F64, F64) {
-  if text.starts_with("arc ") {
+  bounds = text.cut_text("\n  order ").1 else panic("expected bounds")
+  if not bounds.contains(" m)") {
     return (figure(text, "truncation ≤ "), figure(text, "rounding ≤ "))
   }
 
-  (truncation, some(rounding)) = text.lines()[1].cut_text("rounding") else panic("expected bounds")
+  (truncation, some(rounding)) = bounds.cut_text("rounding") else panic("expected bounds")
   (figure(truncation, "("), figure(rounding, "("))
 }
 
@@ -403,12 +404,97 @@ test "after any settings, answers are within their bounds, and within a toleranc
   }
 }
 
+type GridStep = setting(Step) | grid(Layout)
+type GridSteps = List<GridStep> where it.size <= 6
+
+// Like the test above, this goes by the printed text alone and keeps its own copy of the settings.
+test "after any settings on a grid, answers are within their bounds, and the bounds everywhere" (
+  first: Layout,
+  steps: GridSteps,
+  place: Place,
+) {
+  var shape = Preset.wgs84.ellipsoid(), layout = first, start = first.false_northing(shape)
+  var calculator = session_after(["grid {first.typed(shape)}"]), limit: F64? = none
+  for step in steps {
+    match step {
+      :grid(next) => {
+        (layout, start) = (next, next.false_northing(shape))
+        _ = calculator.ask("grid {layout.typed(shape)}")
+      }
+      :setting(:ellipsoid(sample)) => {
+        next = sample.ellipsoid()
+        is_accepted = calculator.run("ellipsoid {next.axis} {next.flattening}") returns _
+        expect is_accepted == (start.abs() * meters_in(layout.unit) <= 2.0 * next.axis)
+        if is_accepted { shape = next }
+      }
+      :setting(:order(chosen)) => _ = calculator.ask("order {chosen}")
+      :setting(:tolerance(tenths)) => {
+        meters = shape.axis * 10.0.pow(-F64(tenths) / 10.0)
+        limit = meters
+        _ = calculator.ask("tolerance {meters}")
+      }
+      :setting(:raise) => {
+        raised = calculator.ask("raise") catch _ { continue }
+        expect not raised.contains("doesn't meet")
+      }
+    }
+
+    summary = calculator.ask("grid")
+    expect calculator.ask(summary.lines()[1]) == summary
+    var greatest = 0.0
+    for to in [place.latitude(), -latitude.pole, latitude.pole] {
+      for (text, error) in calculator.ask_each_way(shape, layout, start, to) {
+        (truncation, rounding) = shown_bounds(text)
+        greatest = max(greatest, truncation)
+        expect error <= truncation + rounding
+        expect says_met(text)
+          == (limit is some(meters)
+            and sum_by_hand(truncation, rounding).compare(exactly(meters)) <= 0)
+        if says_met(summary) { expect says_met(text) }
+        if text.contains("doesn't meet") { expect summary.contains("doesn't meet") }
+      }
+    }
+
+    expect greatest == figure(summary, "truncation ≤ ")
+  }
+}
+
+// Asks each query about a place, and returns the answers with their errors in meters.
+fn Session.ask_each_way(
+  edit self,
+  shape: Ellipsoid,
+  layout: Layout,
+  start: F64,
+  place: Latitude,
+) -> List<(Text, F64)> {
+  (origin, degrees) = (to_degrees(layout.origin.latitude()), to_degrees(place))
+  truth = start + true_offset(shape, origin, layout.scale.value(), degrees) / meters_in(layout.unit)
+  forward = @ask(latitude.format(place))
+  var answers: List<(Text, F64)> = [
+    (forward, (figure(forward, "northing ") - truth).abs() * meters_in(layout.unit)),
+  ]
+  for backward in [
+    @type_back(forward),
+    @ask("northing {truth}"),
+    @ask("distance {true_arc(shape, degrees)}"),
+  ] {
+    found = latitude.parse(backward.words().list()[1])
+    answers.push((backward, true_offset(shape, to_degrees(found), 1.0, degrees).abs()))
+  }
+
+  answers
+}
+
 table Word    | text: Str {
   ellipsoid   | "ellipsoid"
   order       | "order"
   distance    | "distance"
   tolerance   | "tolerance"
   raise       | "raise"
+  grid        | "grid"
+  far_grid    | "grid -90, 1.1,"
+  northing    | "northing"
+  feet        | "usft"
   preset      | "airy"
   zero        | "0"
   two         | "2"

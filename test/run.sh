@@ -21,6 +21,31 @@ sweep wgs84 4
 sweep '1e15 0.49999999999999994' 3
 sweep '1e-15 0.49999999999999994' 50
 
+# The same on a grid. Northings can have more digits than awk keeps, so sort compares them.
+sweep_grid() {
+  printf 'ellipsoid %s\norder %s\ngrid %s\n' "$1" "$2" "$3" > settings
+  cat settings latitudes | "$PROGRAM" > out
+  grep '^northing ' out > northings
+  test "$(wc -l < northings)" -eq 18001
+  awk '{ print $2 }' northings | LC_ALL=C sort -c -u -n
+
+  awk '{ print $1, $2, $3 }' northings | cat settings - | "$PROGRAM" > out
+  awk '{ print $5 }' northings > expected
+  awk '/^latitude / { print $2 }' out | diff expected -
+}
+
+sweep_grid airy 2 '49 N, 0.9996012717, -100000 m'
+sweep_grid '1e15 0.49999999999999994' 3 '90 S, 1.1, 6.5e15 ft'
+sweep_grid '1e-15 0.49999999999999994' 50 '90 N, 0.9, -6.5e-15 usft'
+
+# Each number of a grid, and a northing, can have ten million decimal places.
+threes() { head -c 10000000 /dev/zero | tr '\0' 3; }
+{
+  printf 'grid 49.'; threes; printf ', 0.9'; threes; printf ', 5.'; threes; echo ' ft'
+  printf 'northing 5.'; threes; echo
+} | "$PROGRAM" > out
+grep -q '^latitude 49°20.00.0000000"N' out
+
 # A latitude with ten million decimal places is read to its last digit.
 { printf '90.'; head -c 10000000 /dev/zero | tr '\0' 0; echo 1; } > long
 code=0
