@@ -131,6 +131,10 @@ pub fn for_northing(series: Series, grid: Grid, length: exact.Number) -> Answer 
   claim succeeds == (northing.latitude_at(series, grid, length) returns _)
   claim if succeeds { names_grid_settings(result.text, series, grid) }
   claim if succeeds {
+    result.text.contains(" at northing {length} {grid.unit.name} on ")
+  }
+
+  claim if succeeds {
     northing.latitude_at(series, grid, length) returns found
       and identical(result.bounds, Bounds.on_grid(series, grid, found, 1.0))
       and result.text.starts_with(

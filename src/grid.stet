@@ -46,7 +46,10 @@ fn from_parts(origin_text: Str, scale_text: Str, length_text: Str) -> Grid {
       and 0.9 <= typed <= 1.1
       and read_length(length_text) returns _)
   claim if succeeds {
-    latitude.parse(origin_text) == result.origin and scale_text.to_float() == result.scale
+    latitude.parse(origin_text) == result.origin
+      and scale_text.to_float() == result.scale
+      and exact.parse(length_text.word_list()[0]) == result.false_northing
+      and (length_text.word_list().get(1) else "m") == result.unit.name
   }
 
   origin = latitude.parse(origin_text)

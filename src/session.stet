@@ -56,7 +56,7 @@ pub spec fn Session.tells_truly(self, text: Str, found: Answer) -> Bool {
 }
 
 // A latitude is answered with its northing if there's a grid, and otherwise with its arc.
-pub fn Session.for_latitude(self, place: Latitude) -> Answer {
+fn Session.for_latitude(self, place: Latitude) -> Answer {
   claim identical(
     result,
     if @grid is some(chosen) {
