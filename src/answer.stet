@@ -167,19 +167,19 @@ pub fn for_northing(series: Series, grid: Grid, length: exact.Number) -> Answer 
 pub fn for_settings(series: Series, grid: Grid?) -> Answer {
   claim identical(result.bounds, Bounds.greatest(series, grid))
   claim result.text.starts_with("{series.ellipsoid.name}, order {series.order}: ")
-  claim result.text.ends_with(
-    "truncation ≤ {in_meters(result.bounds.truncation)} everywhere{grid_line(grid)}"
-  )
+  claim if grid is some(chosen) {
+    result.text.ends_with(
+      "truncation ≤ {in_meters(result.bounds.truncation)} everywhere\n  {chosen.command()}"
+    )
+  } else {
+    result.text.ends_with("truncation ≤ {in_meters(result.bounds.truncation)} everywhere")
+  }
 
   bounds = Bounds.greatest(series, grid)
   settings = "{series.ellipsoid.name}, order {series.order}"
-  text = "{settings}: truncation ≤ {in_meters(bounds.truncation)} everywhere{grid_line(grid)}"
+  var text = "{settings}: truncation ≤ {in_meters(bounds.truncation)} everywhere"
+  if grid is some(chosen) { text.add("\n  {chosen.command()}") }
   Answer { text, bounds }
-}
-
-fn grid_line(grid: Grid?) -> Text {
-  chosen = grid else return ""
-  "\n  {chosen.command()}"
 }
 
 // Shows a bound or a tolerance exactly. A proof can't see a float's digits, so claims call this
