@@ -2,7 +2,8 @@
 
 Converts between latitude and distance from the equator along a meridian, on any ellipsoid, by
 Bessel's series in the third flattening. Each answer shows the order of the series, a bound on the
-error from cutting it off, and a bound on rounding. The true value is within their sum.
+error from cutting it off, and a bound on rounding. The true value is within their sum. It also
+converts between latitude and northing on a map grid's central meridian.
 
 Build it with `stet build`, and run `tmp/main`. At a terminal it opens with a menu of ellipsoids,
 and Up and Down recall earlier lines.
@@ -37,15 +38,53 @@ and Up and Down recall earlier lines.
 | `ellipsoid` | open the menu, or list the ellipsoids if the input is piped |
 | `ellipsoid airy` | use one of them by its short name. The default is `wgs84` |
 | `ellipsoid 6378137 1/298.257` or `ellipsoid 6378137 0.00335` | use a semi-major axis in meters, and a flattening |
+| `grid 49 N, 0.9996012717, -100000 m` | set a [grid](#grids)'s origin, scale, false northing and unit |
+| `northing 1000000` | get the latitude at that northing on the grid |
+| `grid`, `grid off` | show the current settings, or clear the grid |
 | `order 6` | set the order, from 2 to 50. The default is 4 |
 | `tolerance 0.001` | set the error that you can accept, in meters |
-| `raise` | raise the order until the truncation bound meets the tolerance at every latitude |
+| `raise` | raise the order until the truncation bound meets the tolerance for every query |
 | `help`, `quit` | list the commands, or stop |
 
 It also answers piped lines. A refused line is reported on standard error and the rest are still
 answered, but the exit code is then 1.
 
     printf 'ellipsoid clarke1866\n39 13 26.686 N\n' | tmp/main
+
+The menu and the history stay when only the output is piped. So under `tmp/main | tee log` at a
+terminal, an answer's later lines are pushed to the right on the screen, though the log is right.
+
+## Grids
+While a transverse Mercator grid is set, a latitude is answered with its northing in place of its
+arc. That's the false northing plus the scale times the signed arc from the origin. **These
+northings hold only on the central meridian.** A point east or west of it has a different one.
+
+    > ellipsoid airy
+    Airy 1830, order 4: truncation ≤ 0.0000028 m everywhere
+    > grid 49 N, 0.9996012717, -100000 m
+    Airy 1830, order 4: truncation ≤ 0.0000043 m everywhere
+      grid 49°00'00.0000000"N, 0.9996012717, -100000 m
+    > 52 39 27.2531 N
+    northing 306688.29595053 m at 52°39'27.2531000"N on Airy 1830
+      grid 49°00'00.0000000"N, 0.9996012717, -100000 m
+      order 4, truncation ≤ 1.2e-7 m, rounding ≤ 0.0000047 m
+    > northing 306688.29595053
+    latitude 52°39'27.2531000"N (52.65757030556°) at northing 306688.29595053 m on Airy 1830
+      grid 49°00'00.0000000"N, 0.9996012717, -100000 m
+      order 4, truncation ≤ 4e-9" (1.2e-7 m), rounding ≤ 1.6e-7" (0.0000047 m)
+
+- The origin is any latitude, and the scale is from 0.9 to 1.1. The unit is `m`, `ft` (0.3048 m) or
+  `usft` (1200/3937 m), and is that of the false northing and of every northing.
+- Parts may be left off from the right, and default to 1, 0 and `m`. So `grid 60` measures plain
+  arcs from 60°. The `grid` line in a reply can be typed back in to set the same grid.
+- The grid is kept when the ellipsoid, the order or the tolerance changes. A grid or an ellipsoid is
+  refused if the false northing's size would be over twice the semi-major axis.
+- `northing N` may be followed by the grid's unit, but no other. One that's further past a pole than
+  the bounds there allow is refused, with the grid's range. `distance` still means meters from the
+  equator.
+- Truncation bounds grow with the degrees from the origin, so a short line has small ones. In feet
+  they're shown as `0.000016 usft (0.0000047 m)`, and the tolerance is judged by the meters.
+- "Everywhere", its verdict and `raise` go by the greatest bounds that any query could show.
 
 ## What's proved
 Except where they say so, these don't rule out a crash or a hang.
@@ -70,23 +109,37 @@ Except where they say so, these don't rule out a crash or a hang.
   - Every computed arc is accepted as a distance, and gives back exactly its latitude. That it still
     does once it's rounded for printing is only tested.
 
+**Grids**
+- No grid is ever used whose scale isn't from 0.9 to 1.1, or whose false northing's size is over
+  twice the semi-major axis. A grid that reads properly is refused just when it would be over, and
+  so is an ellipsoid, from the menu or typed.
+- A grid that's accepted has the origin, scale, false northing and unit that its parts read as.
+  Splitting the line at its commas, reading a number's digits and the units' sizes are only tested.
+- `northing N` is answered for the number that N reads as, and shows it. It's refused just when
+  there's no grid, it names another unit, N isn't a number, or the search refuses N. Which northings
+  the search refuses, and the northings and latitudes that are computed, are only tested.
+- On a grid, a northing, a latitude found from one and a reply to a setting all show the current
+  grid's line.
+
 **Replies and settings**
 - A line that starts with a digit or a sign is answered for the latitude that it reads as, and
   `distance X` or `distance X m` for the number X. They're refused only if that latitude or distance
   is. No line but a blank one is passed over.
-- An answer names the current ellipsoid and order, and shows the arc or latitude that's computed
-  with them, and its bounds. Working out the bounds, and writing the digits of a length or a bound,
-  are only tested.
+- An answer names the current ellipsoid and order, and shows the arc, northing or latitude that's
+  computed with them, and its bounds. Working out the bounds, and writing the digits of a length or
+  a bound, are only tested.
 - If a tolerance is set, an answer says "meets the tolerance" just when the two bounds that it shows
   in meters, added exactly, come to no more than that tolerance. It says "doesn't meet" just when
-  truncation alone is over it. A reply to a setting is judged in the same way, by the bounds at the
-  pole. That the bounds are true, and greatest at the pole, is only tested.
+  truncation alone is over it. A reply to a setting is judged in the same way, by the bounds for
+  "everywhere". That the bounds are true, and that no query's are greater than those, is only
+  tested.
 - An answer that's printed, to a pipe or a terminal, is printed unchanged. That none is left out is
   only tested.
-- `raise` goes to the first order, from the current one up, whose computed bound at the pole meets
+- `raise` goes to the first order, from the current one up, whose bound for "everywhere" meets
   the tolerance. It's refused only if there's no such order or no tolerance.
 - A line changes the ellipsoid only if it starts with `ellipsoid`, the order only with `order` or
-  `raise`, and the tolerance only with `tolerance`. A refused line changes nothing.
+  `raise`, the tolerance only with `tolerance`, and the grid only with `grid`. A refused line
+  changes nothing.
 - An order, a tolerance, or an axis and a flattening that's accepted is set to what was typed.
 
 That a setting's line reaches its command, and that a name or a menu's row gives the right
@@ -95,17 +148,24 @@ ellipsoid, are only tested.
 ## What's only tested
 The truncation bound is derived in src/series.stet, but the series' values and its bounds rest on
 floating-point sines and powers, and aren't proved by machine. These are tested on generated
-ellipsoids, orders and latitudes, up to the ends of their ranges:
-- Printed arcs and latitudes are within their printed bounds of an independent numerical integral.
+ellipsoids, grids, orders and latitudes, up to the ends of their ranges:
+- Printed arcs, northings and latitudes are within their printed bounds of an independent numerical
+  integral, for the numbers as typed.
 - After any run of settings, an answer that "meets the tolerance" is that close to the integral.
-- A bound is rounded up when it's shown, and one in seconds of arc covers the one in meters.
-- Printed arcs increase with every 0.0000001" of latitude, on one ellipsoid and at one order.
-- A printed arc, typed back in with the same settings, gives exactly its latitude.
+- A bound is rounded up when it's shown, and one in seconds or feet covers the one in meters.
+- No query shows a greater truncation bound than "everywhere", so none says "doesn't meet" after a
+  successful `raise`.
+- Printed arcs and northings increase with every 0.0000001" of latitude, with the same settings.
+- A printed arc or northing, typed back in with the same settings, gives exactly its latitude.
+- The origin's northing is exactly the false northing, to the places shown.
+- A pole's true northing is accepted, and one that's past it by the bounds there is refused.
+- A printed `grid` line, typed back in, sets the same grid.
 - No run of commands crashes.
 
 The menu, the history and piped input are tested on a simulated machine, and test/run.sh takes the
-built program from pole to pole and back.
+built program from pole to pole and back, with and without a grid.
 
 ## What's checked as it runs
-The program stops, and gives no answer, if a bound isn't finite, or if the search for a latitude is
-given a distance that isn't between the arcs of the equator and the pole. No test has reached either.
+The program stops, and gives no answer, if a bound or a northing isn't finite, or if the search for
+a latitude is given a distance that isn't between the arcs of the equator and the pole. No test has
+reached either.
