@@ -1,7 +1,10 @@
 # Notes
 
 ## Open questions
-None.
+- Should a number with a degree mark stay in decimal degrees under `angles packed`? It does now. The
+  ticket says that one number is read as DD.MMSS, and doesn't mention the mark. But answers print
+  latitudes such as `45.50430555556°`, which by rule 3 have to read back, and as DD.MMSS that one
+  would be 37 km away. `45.3°` is read in the same way, so that trailing zeros don't move a point.
 
 ## Rules that must always hold
 1. An answer is never further from the truth, for the numbers as typed, than the bounds that it
@@ -20,6 +23,9 @@ None.
 11. A false northing's size is never over twice the semi-major axis.
 12. A printed `grid` line, typed back in, sets the same grid.
 13. After a successful `raise`, no answer says "doesn't meet" until a setting changes.
+14. A packed latitude gets exactly the answer, or the refusal, that the same degrees, minutes and
+    seconds get when they're typed with spaces.
+15. With `angles decimal`, no latitude is read as packed, and no reply has an `angles` line.
 
 ## Other rules
 - A latitude is rounded to the nearest 0.0000001", after its ranges are checked. The rounding bound
@@ -27,6 +33,7 @@ None.
 - Degrees and decimal minutes are accepted too. Only the last part that isn't zero can have a
   fraction, and a number needs a digit on each side of its point.
 - A latitude takes a sign or a final N or S, but not both. A final `s` is south, even after seconds.
+- Under `angles packed`, a number that's followed by `°` or `º` is still in decimal degrees.
 - The semi-major axis has to be from 1e-15 to 1e15 meters, to keep the arithmetic in range.
 - A flattening is judged as the nearest F64, so one within about 3e-17 of one-half is refused.
 - Orders start at 2, since at order 1 arcs all but stop increasing at the equator as the flattening
