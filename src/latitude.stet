@@ -15,6 +15,9 @@ pub const radians_per_step = pi / 2.0 / F64(pole)
 // The number of steps north of the equator.
 pub type Latitude = Int where -pole <= it <= pole
 
+// How a latitude that's typed as one number is read: as decimal degrees, or as DD.MMSS.
+pub type Angles = decimal | packed
+
 pub table Problem | message: Str {
   unreadable      | "expected a latitude, such as 45.5 or 45 30 0 N"
   two_directions  | "a latitude takes a sign or N or S, but not both"
@@ -35,13 +38,13 @@ data Number { whole: Int = 0, fraction: Int = 0, has_fraction: Bool = false }
 // A latitude as it was typed, before its ranges are checked. A part that's left out is zero.
 data Parts { is_south: Bool, degrees: Number, minutes: Number, seconds: Number }
 
-// Reads decimal degrees, or degrees and minutes with or without seconds, to the nearest step.
-pub fn parse(text: Str) -> Latitude {
+// Reads one number, or degrees and minutes with or without seconds, to the nearest step.
+pub fn parse(text: Str, angles: Angles = :decimal) -> Latitude {
   claim never panics
   claim terminates
-  claim succeeds == (read_parts(text.bytes) returns parts and is_allowed(parts))
+  claim succeeds == (read_parts(text.bytes, angles) returns parts and is_allowed(parts))
 
-  from_parts(read_parts(text.bytes))
+  from_parts(read_parts(text.bytes, angles))
 }
 
 // Writes degrees, minutes and seconds, as in 45°30'15.5000000"N.
@@ -58,12 +61,13 @@ pub fn format(latitude: Latitude) -> Text {
 }
 
 // Every latitude that's parsed, formatted and parsed again is unchanged.
-pub proof fn reads_back(latitude: Latitude) {
-  claim parse(format(latitude)) == latitude
+pub proof fn reads_back(latitude: Latitude, angles: Angles) {
+  claim parse(format(latitude), angles) == latitude
 
   steps = latitude.abs()
   parts_read(
     format(latitude).bytes,
+    angles,
     latitude < 0,
     steps / steps_per_degree,
     steps / steps_per_minute % 60,
@@ -93,12 +97,13 @@ fn decimal_units(latitude: Latitude) -> Int {
 }
 
 // Every latitude that's formatted in decimal degrees and parsed again is unchanged.
-pub proof fn decimal_reads_back(latitude: Latitude) {
-  claim parse(format_decimal(latitude)) == latitude
+pub proof fn decimal_reads_back(latitude: Latitude, angles: Angles) {
+  claim parse(format_decimal(latitude), angles) == latitude
 
   units = decimal_units(latitude)
   decimal_parts_read(
     format_decimal(latitude).bytes,
+    angles,
     latitude < 0,
     units / decimal_scale,
     units % decimal_scale,
@@ -183,8 +188,10 @@ table Part | mark: Str | other_mark: Str {
   seconds  | "\""      | "\u{2033}"
 }
 
-fn read_parts(text: [u8]) -> Parts {
+fn read_parts(text: [u8], angles: Angles) -> Parts {
   (is_south, unsigned) = read_direction(text)
+  if angles == :packed and read_packed(is_south, unsigned) is some(parts) { return parts }
+
   (degrees, after_degrees) = read_part(unsigned, :degrees)
   if after_degrees.is_empty() {
     return Parts { is_south, degrees, minutes: Number {}, seconds: Number {} }
@@ -198,6 +205,27 @@ fn read_parts(text: [u8]) -> Parts {
   (seconds, after_seconds) = read_part(skip_colon(after_minutes), :seconds)
   if not after_seconds.is_empty() { fail Problem.unreadable }
   Parts { is_south, degrees, minutes, seconds }
+}
+
+// Reads DD.MMSS, or returns none unless the text is just a number with decimal places. So a number
+// with a degree mark isn't packed, which lets what `format_decimal` writes read back.
+fn read_packed(is_south: Bool, text: [u8]) -> Parts? {
+  (whole_digits, rest) = split_digits(text)
+  (places, after_places) = split_digits(try rest.strip_prefix("."))
+  if places.is_empty() or after_places.skip(0, blanks) < after_places.size { return none }
+
+  degrees = Number { whole: try whole_digits.parse_digits(10) }
+  minutes = Number { whole: two_places(places, 0) }
+  var seconds = Number { whole: two_places(places, 2) }
+  if places.size > 4 { seconds = with_places(seconds.whole, places[4..]) }
+  Parts { is_south, degrees, minutes, seconds }
+}
+
+// The number that two decimal places spell. A place that's missing is a zero.
+fn two_places(places: [u8], at: Int) -> Int {
+  tens = places.get(at) else '0'
+  ones = places.get(at + 1) else '0'
+  Int(tens - '0') * 10 + Int(ones - '0')
 }
 
 // Returns whether the latitude is south, and the text without its sign or hemisphere.
@@ -229,12 +257,17 @@ fn read_number(text: [u8]) -> (Number, [u8]) {
   after_point = rest.strip_prefix(".") else return (Number { whole }, rest)
 
   (places, after_places) = split_digits(after_point)
+  (with_places(whole, places), after_places)
+}
+
+// The number that has these digits after its point. Fails if there are none.
+fn with_places(whole: Int, places: [u8]) -> Number {
   kept = places.first_items(fraction_places)
   value = kept.parse_digits(10) else fail Problem.unreadable
   proof places_fit(kept)
   fraction = value * 10.pow(fraction_places - kept.size)
   has_fraction = value > 0 or places[kept.size..].any(digit => digit != '0')
-  (Number { whole, fraction, has_fraction }, after_places)
+  Number { whole, fraction, has_fraction }
 }
 
 fn split_digits(text: [u8]) -> ([u8], [u8]) {

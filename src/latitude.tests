@@ -59,7 +59,7 @@ test "text that isn't a latitude" {
     "45d30m15s",
     "99999999999999999999",
   )
-  expect parse(text) fails :unreadable
+  expect parse(text, each(Angles.all)) fails :unreadable
 }
 
 test "extra places round to the nearest step" {
@@ -131,6 +131,71 @@ test "typed text is accepted just when the spec allows, as the angle that it spe
   expect parsed == if is_valid { nearest } else { none }
 }
 
+test "a packed latitude's places are its minutes and seconds, and missing ones are zeros" {
+  (text, steps) = each(
+    ("45", from_dms(45, 0, 0)),
+    ("45.3", from_dms(45, 30, 0)),
+    ("45.03", from_dms(45, 3, 0)),
+    ("45.301", from_dms(45, 30, 10)),
+    ("+045.30155", from_dms(45, 30, 15) + 5_000_000),
+    ("-0.0001", -from_dms(0, 0, 1)),
+    ("33.51359 S", -from_dms(33, 51, 35) - 9_000_000),
+    ("12.595999999996", from_dms(13, 0, 0)),
+    ("90.0000n", from_dms(90, 0, 0)),
+  )
+  expect parse(text, :packed) == steps
+}
+
+expect parse(each("45.6", "45.6000", "91.99"), :packed) fails :sixty_minutes
+expect parse(each("45.306", "45.3060", "90.0099"), :packed) fails :sixty_seconds
+expect parse(each("91.0", "90.0001", "90.{"0".repeat(30)}1"), :packed) fails :beyond_pole
+expect parse("-45.3 S", :packed) fails :two_directions
+
+expect parse(
+  each("45.", ".3", "45. N", "45.3:", "45.3'", "45.3e0", "99999999999999999999.3"),
+  :packed,
+) fails :unreadable
+
+// The latitude that the text reads as, or why it's refused.
+fn outcome(text: Str, angles: Angles) -> Text {
+  format(parse(text, angles)) catch problem { problem.message }
+}
+
+test "two or three parts, or a number with a degree mark, are never packed" {
+  text = each("45 30.5", "45:30:15.5", "45.75 0", "45.3 30", "45.3°", "-45.75º", "45.3° N")
+  expect outcome(text, :packed) == outcome(text, :decimal)
+}
+
+// A run of zeros or nines puts the digits that follow it near a carry, or past the 18th place.
+type Run = Int where 0 <= it <= 30
+
+test "a packed latitude is read or refused just as it is with spaces" (
+  degrees: Whole,
+  minutes: Whole,
+  seconds: Whole,
+  run: Run,
+  is_nines: Bool,
+  places: Places,
+  direction: Direction,
+) {
+  fraction =
+    (if is_nines { "9" } else { "0" }).repeat(run) + places.map(digit => "{digit}").join("")
+  for (d, m, s) in [
+    (degrees, minutes, seconds),
+    (degrees, minutes % 60, seconds % 60),
+    (90, 0, 0),
+  ] {
+    spaced = "{direction.prefix}{d} {m} {s}.{fraction}0{direction.suffix}"
+    var number = "{d}.{m.zero_pad(2)}{s.zero_pad(2)}{fraction}"
+    loop {
+      packed = "{direction.prefix}{number}{direction.suffix}"
+      expect outcome(packed, :packed) == outcome(spaced, :decimal)
+      if not number.ends_with("0") or number.ends_with(".0") { break }
+      _ = number.pop()
+    }
+  }
+}
+
 expect format(from_dms(5, 3, 9) + 120) == "5°03'09.0000120\"N"
 expect format(-1) == "0°00'00.0000001\"S"
 expect format_decimal(-from_dms(45, 30, 36)) == "-45.51000000000°"
@@ -141,10 +206,14 @@ test "decimal degrees are what F64 would print" (latitude: Latitude) {
 }
 
 test "both formats read back as the same latitude" (latitude: Latitude) {
-  expect parse(format(latitude)) == latitude
-  expect parse(format_decimal(latitude)) == latitude
+  for angles in Angles.all {
+    expect parse(format(latitude), angles) == latitude
+    expect parse(format_decimal(latitude), angles) == latitude
+  }
 }
 
 test "any text is read or refused, with no panic" (text: Text) {
-  _ = parse(text) catch _ { return }
+  for angles in Angles.all {
+    _ = parse(text, angles) catch _ { continue }
+  }
 }

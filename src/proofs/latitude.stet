@@ -36,6 +36,7 @@ proof fn seconds_read(text: [u8], whole: Int, fraction: Int) {
 
 proof fn parts_read(
   text: [u8],
+  angles: Angles,
   is_south: Bool,
   degrees: Int,
   minutes: Int,
@@ -54,7 +55,7 @@ proof fn parts_read(
       + zero_padded(fraction, 7)
       + "\""
       + if is_south { "S" } else { "N" }
-  claim read_parts(text) == Parts {
+  claim read_parts(text, angles) == Parts {
     is_south,
     degrees: Number { whole: degrees },
     minutes: Number { whole: minutes },
@@ -94,7 +95,7 @@ proof fn decimal_degrees_read(text: [u8], whole: Int, fraction: Int) {
   prove read_number(text).1 == "°".bytes
 }
 
-proof fn decimal_parts_read(text: [u8], is_south: Bool, whole: Int, fraction: Int) {
+proof fn decimal_parts_read(text: [u8], angles: Angles, is_south: Bool, whole: Int, fraction: Int) {
   require text.size <= 100, 0 <= whole <= 90, 0 <= fraction < decimal_scale
   require text
     == (if is_south { "-" } else { "" })
@@ -102,7 +103,7 @@ proof fn decimal_parts_read(text: [u8], is_south: Bool, whole: Int, fraction: In
       + "."
       + zero_padded(fraction, decimal_places)
       + "°"
-  claim read_parts(text) == Parts {
+  claim read_parts(text, angles) == Parts {
     is_south,
     degrees: Number { whole, fraction: fraction * 10_000_000, has_fraction: fraction > 0 },
     minutes: Number {},
