@@ -3,7 +3,7 @@ import ./ellipsoid { Ellipsoid }
 import ./exact
 import ./grid { Grid, Unit }
 import ./inverse
-import ./latitude { Latitude }
+import ./latitude { Angles, Latitude }
 import ./northing
 import ./series { Series }
 
@@ -163,22 +163,29 @@ pub fn for_northing(series: Series, grid: Grid, length: exact.Number) -> Answer 
   Answer { text, bounds }
 }
 
+// After the bound comes the grid if there's one, and then the angles if they're packed.
+spec fn ends_with_settings(text: Str, truncation: Str, grid: Grid?, angles: Angles) -> Bool {
+  match (grid, angles) {
+    (none, :decimal) => text.ends_with("truncation ≤ {truncation} everywhere")
+    (none, :packed) => text.ends_with("truncation ≤ {truncation} everywhere\n  angles packed")
+    (some(chosen), :decimal) =>
+      text.ends_with("truncation ≤ {truncation} everywhere\n  {chosen.command()}")
+    (some(chosen), :packed) =>
+      text.ends_with("truncation ≤ {truncation} everywhere\n  {chosen.command()}\n  angles packed")
+  }
+}
+
 // Gives the settings, and the bounds that hold for every query.
-pub fn for_settings(series: Series, grid: Grid?) -> Answer {
+pub fn for_settings(series: Series, grid: Grid?, angles: Angles) -> Answer {
   claim identical(result.bounds, Bounds.greatest(series, grid))
   claim result.text.starts_with("{series.ellipsoid.name}, order {series.order}: ")
-  claim if grid is some(chosen) {
-    result.text.ends_with(
-      "truncation ≤ {in_meters(result.bounds.truncation)} everywhere\n  {chosen.command()}"
-    )
-  } else {
-    result.text.ends_with("truncation ≤ {in_meters(result.bounds.truncation)} everywhere")
-  }
+  claim ends_with_settings(result.text, in_meters(result.bounds.truncation), grid, angles)
 
   bounds = Bounds.greatest(series, grid)
   settings = "{series.ellipsoid.name}, order {series.order}"
   var text = "{settings}: truncation ≤ {in_meters(bounds.truncation)} everywhere"
   if grid is some(chosen) { text.add("\n  {chosen.command()}") }
+  if angles == :packed { text.add("\n  angles packed") }
   Answer { text, bounds }
 }
 

@@ -2,7 +2,7 @@
 import unicode
 import ./ellipsoid { Ellipsoid }
 import ./exact
-import ./latitude { Latitude }
+import ./latitude { Angles, Latitude }
 
 // Each is exactly `numerator` / `denominator` meters.
 pub table Unit | numerator: Int | denominator: Int {
@@ -30,29 +30,29 @@ pub table Problem    | message: Str {
 }
 
 // Reads `ORIGIN, SCALE, FALSE_NORTHING UNIT` in lower case. Parts may be left off from the right.
-pub fn parse(text: Str) -> Grid {
+pub fn parse(text: Str, angles: Angles = :decimal) -> Grid {
   match text.split(',').map(part => unicode.trim(part)) {
-    [origin] => from_parts(origin, "1", "0")
-    [origin, scale] => from_parts(origin, scale, "0")
-    [origin, scale, length] => from_parts(origin, scale, length)
+    [origin] => from_parts(origin, "1", "0", angles)
+    [origin, scale] => from_parts(origin, scale, "0", angles)
+    [origin, scale, length] => from_parts(origin, scale, length, angles)
     else => fail Problem.too_many_parts
   }
 }
 
-fn from_parts(origin_text: Str, scale_text: Str, length_text: Str) -> Grid {
+fn from_parts(origin_text: Str, scale_text: Str, length_text: Str, angles: Angles) -> Grid {
   claim succeeds
-    == (latitude.parse(origin_text) returns _
+    == (latitude.parse(origin_text, angles) returns _
       and scale_text.to_float() is some(typed)
       and 0.9 <= typed <= 1.1
       and read_length(length_text) returns _)
   claim if succeeds {
-    latitude.parse(origin_text) == result.origin
+    latitude.parse(origin_text, angles) == result.origin
       and scale_text.to_float() == result.scale
       and exact.parse(length_text.word_list()[0]) == result.false_northing
       and (length_text.word_list().get(1) else "m") == result.unit.name
   }
 
-  origin = latitude.parse(origin_text)
+  origin = latitude.parse(origin_text, angles)
   scale = scale_text.to_float() else fail Problem.bad_scale
   if not (0.9 <= scale <= 1.1) { fail Problem.bad_scale }
   (false_northing, unit) = read_length(length_text)

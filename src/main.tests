@@ -59,6 +59,21 @@ test "a refused grid or northing changes nothing, and the exit code is 1" with s
   })
 }
 
+test "a refusal leaves angles packed, and the exit code is 1" with scenarios {
+  refused = ["45.6", "45.306", "90.0001", "-45.3 S", "grid 49.75", "angles", "angles grads"]
+  with_tool(() => {
+    run = run_command("", input: "angles packed\n{refused.join("\n")}\n45.3\n")
+    expect run.exit_code == 1 and run.stderr.lines().size == refused.size
+    expect run.stdout == """
+      WGS 84, order 4: truncation ≤ 0.0000029 m everywhere
+        angles packed
+      arc 5040512.70951686 m at 45°30'00.0000000"N on WGS 84
+        order 4, truncation ≤ 0.0000015 m, rounding ≤ 0.0000032 m
+
+      """
+  })
+}
+
 test "each answer comes before the next line is read" with scenarios {
   with_tool(() => {
     process = start_command("")
@@ -120,6 +135,19 @@ test "the order and the tolerance outlast the menu" with scenarios {
     expect becomes_true(1s, () => screen(process).count("doesn't meet") == 2)
     press(process, "45\r", "on {name}\n  order 2,")
     expect screen(process).count("doesn't meet") == 3
+  })
+}
+
+test "packed angles outlast the menu, whose reply names them" with scenarios {
+  keys = each("\u{1b}", "airy\r")
+  with_tool(() => {
+    process = start_at_menu()
+    press(process, "\r", "WGS 84, order 4")
+    press(process, "angles packed\r", "everywhere\n  angles packed")
+    press(process, "ellipsoid\r", "Everest 1830")
+    process.type_text(keys)
+    expect becomes_true(1s, () => screen(process).count("everywhere\n  angles packed") == 2)
+    press(process, "45.3\r", " at 45°30'00")
   })
 }
 

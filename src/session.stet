@@ -5,7 +5,7 @@ import ./ellipsoid { Ellipsoid, Preset }
 import ./exact
 import ./grid { Grid }
 import ./inverse
-import ./latitude { Latitude }
+import ./latitude { Angles, Latitude }
 import ./series { Order, Series, max_order, min_order }
 import ./tolerance { Tolerance }
 
@@ -20,6 +20,8 @@ const help = """
   order 6                      set the order of the series
   tolerance 0.001              set the error that you can accept, in meters
   raise                        raise the order until it meets the tolerance
+  angles packed                read one number as DD.MMSS: 45.3015 is 45°30'15"
+  angles decimal               read it as decimal degrees, as 45.5° always is
   help, quit
 
   While a transverse Mercator grid is set, a latitude is answered with its
@@ -30,7 +32,12 @@ const help = """
   grid, grid off               show the settings, or clear the grid
   """
 
-pub type Session { pub readonly series: Series, tolerance: Tolerance? = none, grid: Grid? = none }
+pub type Session {
+  pub readonly series: Series,
+  tolerance: Tolerance? = none,
+  grid: Grid? = none,
+  angles: Angles = :decimal,
+}
   claim if @grid is some(chosen) { chosen.fits(@series.ellipsoid) }
 
 pub type Reply = nothing | text(Text) | choose_ellipsoid | quit
@@ -80,7 +87,7 @@ pub fn Session.run(edit self, line: Str) -> Reply {
   // All text but the help is an answer by the current settings, with a true verdict.
   claim if succeeds and result is :text(text) {
     text == help
-      or @tells_truly(text, answer.for_settings(@series, @grid))
+      or @tells_truly(text, answer.for_settings(@series, @grid, @angles))
       or (any place: Latitude { @tells_truly(text, @for_latitude(place)) })
       or (any meters: F64 {
         answer.for_distance(@series, meters) returns found and @tells_truly(text, found)
@@ -97,7 +104,7 @@ pub fn Session.run(edit self, line: Str) -> Reply {
 
   // A query is answered for the number that was typed, and is only refused if that's invalid.
   claim if tidied(line).word_list() is [first, ..] and first[0] is '0'..='9' | '+' | '-' {
-    if latitude.parse(tidied(line)) returns place {
+    if latitude.parse(tidied(line), @angles) returns place {
       succeeds and result is :text(text) and @tells_truly(text, @for_latitude(place))
     } else {
       fails
@@ -136,10 +143,16 @@ pub fn Session.run(edit self, line: Str) -> Reply {
         ellipsoid.parse(axis, flattening) returns typed and identical(@series.ellipsoid, typed)
       ["grid"] => identical(self, old self)
       ["grid", "off"] => @grid is none
-      ["grid", ..] =>
-        grid.parse(tidied(line).trim_prefix("grid")) returns typed and identical(@grid, some(typed))
+      ["grid", ..] => grid.parse(tidied(line).trim_prefix("grid"), @angles) returns typed
+        and identical(@grid, some(typed))
+      ["angles", name] => name == @angles.name
       else => true
     }
+  }
+
+  // Either way to read angles can always be chosen, and anything else is refused.
+  claim if tidied(line).word_list() is ["angles", ..] {
+    succeeds == (tidied(line).word_list() is [_, "packed"] | [_, "decimal"])
   }
 
   // A line that's refused changes no setting.
@@ -154,6 +167,7 @@ pub fn Session.run(edit self, line: Str) -> Reply {
   claim @series.order == old @series.order or not starts_with_word(line, "ellipsoid")
   claim identical(@tolerance, old @tolerance) or starts_with_word(line, "tolerance")
   claim identical(@grid, old @grid) or starts_with_word(line, "grid")
+  claim @angles == old @angles or starts_with_word(line, "angles")
 
   lowered = unicode.trim(line).lower_ascii()
   match lowered.words().list() {
@@ -168,7 +182,8 @@ pub fn Session.run(edit self, line: Str) -> Reply {
     ["raise"] => :text(@raise_order())
     ["grid"] => :text(@summary())
     ["grid", "off"] => :text(@use_grid(none))
-    ["grid", ..] => :text(@use_grid(read_grid(lowered.trim_prefix("grid"))))
+    ["grid", ..] => :text(@use_grid(read_grid(lowered.trim_prefix("grid"), @angles)))
+    ["angles", name] => :text(@use_angles(read_angles(name)))
     ["distance", meters] | ["distance", meters, "m"] => :text(@answer_distance(meters))
     ["northing", length] => :text(@answer_northing(length, none))
     ["northing", length, unit] => :text(@answer_northing(length, unit))
@@ -182,7 +197,7 @@ pub fn Session.use_ellipsoid(edit self, shape: Ellipsoid) -> Text {
   claim if fails { identical(self, old self) }
   claim if succeeds {
     identical(self, Session { ..old self, series: Series.new(shape, old @series.order) })
-      and @tells_truly(result, answer.for_settings(@series, @grid))
+      and @tells_truly(result, answer.for_settings(@series, @grid, @angles))
   }
 
   if @grid is some(chosen) and not chosen.fits(shape) {
@@ -197,7 +212,7 @@ fn Session.use_grid(edit self, wanted: Grid?) -> Text {
   claim fails == (wanted is some(chosen) and not chosen.fits(old @series.ellipsoid))
   claim if succeeds {
     identical(self, Session { ..old self, grid: wanted })
-      and @tells_truly(result, answer.for_settings(@series, @grid))
+      and @tells_truly(result, answer.for_settings(@series, @grid, @angles))
   }
 
   if wanted is some(chosen) and not chosen.fits(@series.ellipsoid) {
@@ -208,9 +223,17 @@ fn Session.use_grid(edit self, wanted: Grid?) -> Text {
   @summary()
 }
 
+fn Session.use_angles(edit self, angles: Angles) -> Text {
+  claim identical(self, Session { ..old self, angles })
+  claim @tells_truly(result, answer.for_settings(@series, @grid, @angles))
+
+  @angles = angles
+  @summary()
+}
+
 fn Session.use_order(edit self, order: Order) -> Text {
   claim identical(self, Session { ..old self, series: Series.new(old @series.ellipsoid, order) })
-  claim @tells_truly(result, answer.for_settings(@series, @grid))
+  claim @tells_truly(result, answer.for_settings(@series, @grid, @angles))
 
   @series = Series.new(@series.ellipsoid, order)
   @summary()
@@ -243,7 +266,8 @@ fn Session.raise_order(edit self) -> Text {
   claim identical(@series.ellipsoid, old @series.ellipsoid)
     and identical(@tolerance, old @tolerance)
   claim if succeeds {
-    @tolerance is some(wanted) and answer.for_settings(@series, @grid).bounds.truncation <= wanted
+    @tolerance is some(wanted)
+      and answer.for_settings(@series, @grid, @angles).bounds.truncation <= wanted
   }
 
   limit = @tolerance else refuse("set a tolerance first, as in: tolerance 0.001")
@@ -256,9 +280,9 @@ fn Session.raise_order(edit self) -> Text {
 }
 
 pub fn Session.summary(self) -> Text {
-  claim @tells_truly(result, answer.for_settings(@series, @grid))
+  claim @tells_truly(result, answer.for_settings(@series, @grid, @angles))
 
-  @with_verdict(answer.for_settings(@series, @grid))
+  @with_verdict(answer.for_settings(@series, @grid, @angles))
 }
 
 // Adds a line on how the answer compares with the tolerance, if one is set.
@@ -277,12 +301,12 @@ fn Session.with_verdict(self, found: Answer) -> Text {
 }
 
 fn Session.answer_latitude(self, text: Str) -> Text {
-  claim succeeds == (latitude.parse(text) returns _)
-  claim if latitude.parse(text) returns typed {
+  claim succeeds == (latitude.parse(text, @angles) returns _)
+  claim if latitude.parse(text, @angles) returns typed {
     succeeds and @tells_truly(result, @for_latitude(typed))
   }
 
-  place = latitude.parse(text) catch problem { refuse(problem.message) }
+  place = latitude.parse(text, @angles) catch problem { refuse(problem.message) }
   @with_verdict(@for_latitude(place))
 }
 
@@ -345,13 +369,17 @@ fn read_ellipsoid(axis: Str, flattening: Str) -> Ellipsoid {
   ellipsoid.parse(axis, flattening) catch problem { refuse(problem.message) }
 }
 
-fn read_grid(text: Str) -> Grid {
-  grid.parse(text) catch problem {
+fn read_grid(text: Str, angles: Angles) -> Grid {
+  grid.parse(text, angles) catch problem {
     match problem {
       latitude.Problem(in_origin) => refuse("in the grid's origin, {in_origin.message}")
       grid.Problem(other) => refuse(other.message)
     }
   }
+}
+
+fn read_angles(name: Str) -> Angles {
+  Angles.from_name(name) else refuse("angles must be packed or decimal")
 }
 
 fn read_order(text: Str) -> Order {

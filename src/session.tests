@@ -18,6 +18,7 @@ fn refusal(line: Str) -> Text {
 
 expect after(["help"]).lines().all(line => line.char_count() <= 80)
 expect after(["help"]).contains("only on the central meridian")
+expect after(["help"]).contains("\nangles {each("packed", "decimal")} ")
 expect after(["order 3"]) == "WGS 84, order 3: truncation ≤ 0.0012 m everywhere"
 expect after(["order 3", "  Ellipsoid  GRS80 "]).starts_with("GRS 80, order 3:")
 expect after(["ellipsoid 1000 1/4", "order 9"]).starts_with("a = 1000 m, f = 1/4, order 9:")
@@ -246,6 +247,94 @@ test "in feet, a tolerance is judged by the meters that are shown" {
   expect after([settings, "tolerance 0.00000469", "49"]).ends_with("but rounding may exceed it")
 }
 
+test "one number is packed just while angles are" {
+  var calculator = Session.new()
+  expect calculator.ask("angles packed")
+    == "WGS 84, order 4: truncation ≤ 0.0000029 m everywhere\n  angles packed"
+  expect calculator.ask("45.30155").lines()[0]
+    == "arc 5040991.23581059 m at 45°30'15.5000000\"N on WGS 84"
+  expect calculator.ask("angles decimal") == "WGS 84, order 4: truncation ≤ 0.0000029 m everywhere"
+  expect calculator.ask("45.30155").lines()[0]
+    == "arc 5018457.05398464 m at 45°18'05.5800000\"N on WGS 84"
+}
+
+test "an answer shows how its latitude was read, and has no angles line" {
+  (typed, place) = each(
+    ("45", "45°00'00.0000000\"N"),
+    ("45.3", "45°30'00.0000000\"N"),
+    ("45.03", "45°03'00.0000000\"N"),
+    ("45.301", "45°30'10.0000000\"N"),
+    ("-0.0001", "0°00'01.0000000\"S"),
+    ("33.51359 S", "33°51'35.9000000\"S"),
+    ("12.595999999996", "13°00'00.0000000\"N"),
+    ("90.0000", "90°00'00.0000000\"N"),
+    ("45 30.5", "45°30'30.0000000\"N"),
+    ("45:30:15.5", "45°30'15.5000000\"N"),
+  )
+  settings = each("grid off", "grid 49 30", "tolerance 0.001")
+  text = after([settings, "angles packed", typed])
+  expect text.contains(" at {place} on ") and text == after([settings, place])
+}
+
+test "a packed latitude is refused in the same words as it is with spaces" {
+  (packed, spaced) = each(
+    ("45.6", "45 60"),
+    ("45.306", "45 30 60"),
+    ("90.0001", "90 0 1"),
+    ("-45.3 S", "-45 30 S"),
+    ("grid 49.75", "grid 49 75"),
+  )
+  var calculator = session_after(["angles packed"])
+  expect calculator.refusal(packed) == refusal(spaced)
+}
+
+expect refusal("angles grads") == "angles must be packed or decimal"
+expect refusal(each("angles", "angles packed now")).ends_with("try help")
+
+test "other numbers aren't packed" {
+  expect after(["angles packed", "distance 5000000.3"]).starts_with("latitude 45°08'07.7153495\"N ")
+  line = each("ellipsoid 6378137.75 0.0075", "tolerance 0.75", "grid 49, 0.9975, 0.75")
+  expect after(["angles packed", line, "angles decimal"]) == after([line])
+}
+
+test "a grid's origin is packed, and its other numbers and its northings aren't" {
+  var calculator = session_after(["angles packed", "ellipsoid clarke1866"])
+  expect calculator.ask("grid 36.4, 0.999975, 100.3 usft").lines()[1]
+    == "  grid 36°40'00.0000000\"N, 0.999975, 100.3 usft"
+  expect calculator.ask("41.5255").lines()[0]
+    == "northing 1899634.51571527 usft at 41°52'55.0000000\"N on Clarke 1866"
+  expect calculator.ask("northing 1000100.3").starts_with("latitude 39°24'46.1267501\"N ")
+}
+
+test "a grid doesn't move when the angles change" {
+  var calculator = session_after(["tolerance 0.001", "grid 49.5"])
+  expect calculator.ask("ANGLES Packed") == """
+    WGS 84, order 4: truncation ≤ 0.0000044 m everywhere
+      grid 49°30'00.0000000"N, 1, 0 m
+      angles packed
+      meets the tolerance of 0.001 m
+    """
+  expect calculator.ask("49.3").starts_with("northing 0.00000000 m at ")
+  expect after(["angles packed", "grid 49.3", "angles decimal"]) == after(["grid 49.5"])
+}
+
+test "each reply to a setting has the angles just before its verdict, and keeps them" {
+  setting = each(
+    "grid",
+    "grid 60",
+    "grid off",
+    "order 3",
+    "ellipsoid airy",
+    "ellipsoid 1e5 0.1",
+    "tolerance 1",
+    "raise",
+  )
+  var calculator = session_after(["angles packed", "tolerance 1e5", "grid 49"])
+  expect calculator.ask(setting) == after(["tolerance 1e5", "grid 49", setting])
+    .replace("\n  meets", "\n  angles packed\n  meets")
+  expect calculator.ask("45.3").contains(" at 45°30'00.0000000\"N on ")
+}
+
 fn session_after(lines: [Str]) -> Session {
   var calculator = Session.new()
   for line in lines { _ = calculator.ask(line) }
@@ -295,8 +384,13 @@ fn says_met(text: Str) -> Bool { text.contains("\n  meets the tolerance") }
 
 fn just_below(length: F64) -> F64 { F64.from_bits(length.bits() - 1) }
 
-test "what's printed can be typed back in" (shape: Shape, order: Order, place: Place) {
-  var calculator = Session.new()
+test "what's printed can be typed back in" (
+  shape: Shape,
+  order: Order,
+  place: Place,
+  angles: Angles,
+) {
+  var calculator = session_after(["angles {angles.name}"])
   sample = shape.ellipsoid()
   _ = calculator.ask("ellipsoid {sample.axis} {sample.flattening}")
   _ = calculator.ask("order {order}")
@@ -404,7 +498,7 @@ test "after any settings, answers are within their bounds, and within a toleranc
   }
 }
 
-type GridStep = setting(Step) | grid(Layout)
+type GridStep = setting(Step) | grid(Layout) | angles(Angles)
 type GridSteps = List<GridStep> where it.size <= 6
 
 // Like the test above, this goes by the printed text alone and keeps its own copy of the settings.
@@ -421,6 +515,7 @@ test "after any settings on a grid, answers are within their bounds, and the bou
         (layout, start) = (next, next.false_northing(shape))
         _ = calculator.ask("grid {layout.typed(shape)}")
       }
+      :angles(angles) => _ = calculator.ask("angles {angles.name}")
       :setting(:ellipsoid(sample)) => {
         next = sample.ellipsoid()
         is_accepted = calculator.run("ellipsoid {next.axis} {next.flattening}") returns _
@@ -494,6 +589,8 @@ table Word    | text: Str {
   grid        | "grid"
   far_grid    | "grid -90, 1.1,"
   northing    | "northing"
+  angles      | "angles"
+  packed      | "packed"
   feet        | "usft"
   preset      | "airy"
   zero        | "0"
