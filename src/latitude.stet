@@ -47,6 +47,54 @@ pub fn parse(text: Str, angles: Angles = :decimal) -> Latitude {
   from_parts(read_parts(text.bytes, angles))
 }
 
+// The digits of DD.MMSS, as they'd be typed with spaces. Missing digits are zeros.
+pub spec fn with_spaces(degrees: [u8], places: [u8]) -> [u8] {
+  require places.size > 0
+
+  padded = places + "000"
+  fraction = if places.size > 4 { "." + places[4..] } else { "".bytes }
+  degrees + " " + padded[..2] + " " + padded[2..4] + fraction
+}
+
+// A packed latitude is read as the same latitude, or refused for the same reason, as it is with
+// spaces. That's with any sign or hemisphere, and any number of digits.
+pub proof fn packed_reads_as_spaced(
+  packed: Str,
+  spaced: Str,
+  sign: Str,
+  degrees: [u8],
+  places: [u8],
+  gap: [u8],
+  hemisphere: Str,
+) {
+  require sign is "" | "+" | "-", hemisphere is "" | "N" | "n" | "S" | "s"
+  require is_digits(degrees), is_digits(places), is_blanks(gap)
+  require packed.bytes == sign.bytes + degrees + "." + places + gap + hemisphere.bytes
+  require spaced.bytes == sign.bytes + with_spaces(degrees, places) + gap + hemisphere.bytes
+  claim if parse(spaced, :decimal) returns place { parse(packed, :packed) == place }
+  claim if parse(spaced, :decimal) fails problem {
+    parse(packed, :packed) fails same and same == problem
+  }
+
+  bare = degrees + "." + places + gap
+  parted = with_spaces(degrees, places) + gap
+  if sign == "" or hemisphere == "" {
+    direction_reads(packed.bytes, sign, bare, hemisphere)
+    direction_reads(spaced.bytes, sign, parted, hemisphere)
+    is_south = sign == "-" or hemisphere is "S" | "s"
+    packed_parts_read(packed.bytes, is_south, degrees, places, gap)
+    spaced_parts_read(spaced.bytes, is_south, degrees, places, gap)
+  }
+}
+
+pub spec fn is_digits(run: [u8]) -> Bool {
+  run.size > 0 and every byte in run { '0' <= byte <= '9' }
+}
+
+pub spec fn is_blanks(run: [u8]) -> Bool {
+  every byte in run { byte is ' ' | '\t' }
+}
+
 // Writes degrees, minutes and seconds, as in 45°30'15.5000000"N.
 pub fn format(latitude: Latitude) -> Text {
   claim never panics
