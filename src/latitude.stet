@@ -76,11 +76,10 @@ pub proof fn packed_reads_as_spaced(
     parse(packed, :packed) fails same and same == problem
   }
 
-  bare = degrees + "." + places + gap
-  parted = with_spaces(degrees, places) + gap
+  // Both texts have the same direction, and then the same parts. Two directions are refused first.
   if sign == "" or hemisphere == "" {
-    direction_reads(packed.bytes, sign, bare, hemisphere)
-    direction_reads(spaced.bytes, sign, parted, hemisphere)
+    direction_reads(packed.bytes, sign, degrees + "." + places + gap, hemisphere)
+    direction_reads(spaced.bytes, sign, with_spaces(degrees, places) + gap, hemisphere)
     is_south = sign == "-" or hemisphere is "S" | "s"
     packed_parts_read(packed.bytes, is_south, degrees, places, gap)
     spaced_parts_read(spaced.bytes, is_south, degrees, places, gap)

@@ -160,7 +160,6 @@ proof fn packed_parts_read(text: [u8], is_south: Bool, degrees: [u8], places: [u
   }
 
   unsigned = read_direction(text).1
-  digits_split(unsigned, degrees, "." + places + gap)
   packed_digits_read(unsigned, is_south, degrees, places, gap)
 }
 
@@ -174,12 +173,11 @@ proof fn packed_digits_read(text: [u8], is_south: Bool, degrees: [u8], places: [
       degrees.parse_digits(10) is none
     }
 
-  digits_split(text, degrees, "." + places + gap)
   prove split_digits(text).1[1..] == places + gap
+
   digits_split(places + gap, places, gap)
-  prove gap.skip(0, blanks) == gap.size
-  two_places_read(places, 0)
-  two_places_read(places, 2)
+  two_places_read(places, 0)  // These are the minutes.
+  two_places_read(places, 2)  // These are the whole seconds.
   if places.size > 4 { places_read(two_places(places, 2), places[4..]) }
 }
 
@@ -228,16 +226,12 @@ proof fn spaced_part_reads(text: [u8], part: Part, run: [u8], rest: [u8]) {
   } else {
     is_whole(read_part(text, part).0, run) and read_part(text, part).1 == rest
   }
-
-  digits_split(text, run, " " + rest)
 }
 
 proof fn last_whole_reads(text: [u8], run: [u8], gap: [u8]) {
   require text.size <= longest_text, text == run + gap
   require is_digits(run), run.size == 2, is_blanks(gap)
   claim is_whole(read_part(text, :seconds).0, run) and read_part(text, :seconds).1.size == 0
-
-  digits_split(text, run, gap)
 }
 
 proof fn last_fraction_reads(text: [u8], run: [u8], places: [u8], gap: [u8]) {
@@ -250,7 +244,6 @@ proof fn last_fraction_reads(text: [u8], run: [u8], places: [u8], gap: [u8]) {
   digits_split(text, run, "." + places + gap)
   digits_split(places + gap, places, gap)
   whole = value_of_digits(run, 10)
-  prove whole <= 99 and run.parse_digits(10) == whole
   places_read(whole, places)
   prove read_number(text).1 == gap
 }
