@@ -11,6 +11,11 @@ test "the origin is any latitude" {
     == "grid 36°30'00.0000000\"S, 0.999975, 1640416.6667 usft"
 }
 
+test "the origin may be packed, however many parts follow it" {
+  rest = each("", ", 0.9975", ", 0.9975, 0.75 ft")
+  expect parse("36.4015 s{rest}", :packed) == parse("36 40 15 s{rest}")
+}
+
 expect parse("90 s, 0.9").scale == 0.9 and parse("90, 1.1").scale == 1.1
 expect parse("91") fails latitude.Problem.beyond_pole
 expect parse("49 60") fails latitude.Problem.sixty_minutes

@@ -52,3 +52,34 @@ code=0
 "$PROGRAM" < long 2> err || code=$?
 test "$code" -eq 1
 grep -q 'within 90 degrees' err
+
+# So is a packed one.
+code=0
+echo 'angles packed' | cat - long | "$PROGRAM" > out 2> err || code=$?
+test "$code" -eq 1
+grep -q 'within 90 degrees' err
+
+# A packed latitude or origin can have ten million places too.
+{
+  printf 'angles packed\ngrid 49.'; threes; echo
+  printf '49.'; threes; echo
+} | "$PROGRAM" > out
+grep -q '^northing 0.00000000 m at 49°33.33.3333333"N' out
+
+# Each DD.MMSS, in range or not, gets the answer or the refusal that it gets with spaces.
+# Prints the replies to 40,000 latitudes, given the angles and a format for their parts.
+replies() {
+  code=0
+  awk -v angles="$1" -v format="$2" 'BEGIN {
+    print "angles", angles
+    split("-0 45 -89 90", degrees)
+    for (d = 1; d <= 4; d++) for (i = 0; i < 10000; i++) printf format, degrees[d], i / 100, i % 100
+  }' | "$PROGRAM" > out 2> err || code=$?
+  test "$code" -eq 1
+  grep -v '^  angles packed$' out | cat - err
+}
+
+replies packed '%s.%02d%02d\n' > packed
+replies decimal '%s %d %d\n' > spaced
+cmp packed spaced
+test "$(grep -c '^arc ' packed)" -eq 10801
