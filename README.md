@@ -41,6 +41,7 @@ and Up and Down recall earlier lines.
 | `grid 49 N, 0.9996012717, -100000 m` | set a [grid](#grids)'s origin, scale, false northing and unit |
 | `northing 1000000` | get the latitude at that northing on the grid |
 | `grid`, `grid off` | show the current settings, or clear the grid |
+| `angles packed`, `angles decimal` | read a latitude that's one number as [DD.MMSS](#packed-latitudes), or as decimal degrees, which is the default |
 | `order 6` | set the order, from 2 to 50. The default is 4 |
 | `tolerance 0.001` | set the error that you can accept, in meters |
 | `raise` | raise the order until the truncation bound meets the tolerance for every query |
@@ -53,6 +54,27 @@ answered, but the exit code is then 1.
 
 The menu and the history stay when only the output is piped. So under `tmp/main | tee log` at a
 terminal, an answer's later lines are pushed to the right on the screen, though the log is right.
+
+## Packed latitudes
+Surveyors' calculators write 45°30'15.5" as the one number `45.30155`. After `angles packed` it's
+read that way, until `angles decimal`.
+
+    > angles packed
+    WGS 84, order 4: truncation ≤ 0.0000029 m everywhere
+      angles packed
+    > 45.30155
+    arc 5040991.23581059 m at 45°30'15.5000000"N on WGS 84
+      order 4, truncation ≤ 0.0000015 m, rounding ≤ 0.0000032 m
+
+- The first two digits after the point are minutes, the next two are seconds, and any more are the
+  seconds' fraction. Missing digits are zeros, so `45.3` is 45°30', and `45.6` is refused. It takes
+  a sign, or a final N or S.
+- A grid's origin is read in the same way. A grid that's already set doesn't move.
+- **A number with a degree mark is still in decimal degrees,** so `45.3°` is 45°18'. To type an
+  answer's `45.50430555556°` back in, keep its mark.
+- Latitudes in two or three parts, and all other numbers, are read as usual.
+- The setting is kept when others change. While it's on, each reply to a setting, and to `grid`
+  alone, has the line `angles packed`.
 
 ## Grids
 While a transverse Mercator grid is set, a latitude is answered with its northing in place of its
@@ -93,9 +115,12 @@ Except where they say so, these don't rule out a crash or a hang.
 - A latitude is refused unless its minutes and seconds are below sixty and its total is within
   ninety degrees. One that passes, with nothing but zeros after a fraction, is accepted, to the
   nearest 0.0000001". Splitting the typed text into those numbers is only tested.
+- A packed latitude, with any number of decimal places and any sign or hemisphere, is read as the
+  same latitude as its degrees, minutes and seconds with spaces, or refused for the same reason.
+  That `angles packed` leaves every other latitude and number alone is only tested.
 - No text makes the latitude reader crash or hang.
 - The latitude in every answer reads back as the same latitude, whether it's in degrees, minutes and
-  seconds or in decimal degrees.
+  seconds or in decimal degrees with its mark, and whether or not angles are packed.
 - No ellipsoid is ever used whose flattening isn't strictly between zero and one-half. A typed one
   whose axis and flattening are in range is accepted, with the numbers that were typed.
 
@@ -114,7 +139,8 @@ Except where they say so, these don't rule out a crash or a hang.
   twice the semi-major axis. A grid that reads properly is refused just when it would be over, and
   so is an ellipsoid, from the menu or typed.
 - A grid that's accepted has the origin, scale, false northing and unit that its parts read as.
-  Splitting the line at its commas, reading a number's digits and the units' sizes are only tested.
+  Splitting the line at its commas, reading a number's digits, the units' sizes, and that the origin
+  follows the `angles` setting are only tested.
 - `northing N` is answered for the number that N reads as, and shows it. It's refused just when
   there's no grid, it names another unit, N isn't a number, or the search refuses N. Which northings
   the search refuses, and the northings and latitudes that are computed, are only tested.
@@ -122,9 +148,9 @@ Except where they say so, these don't rule out a crash or a hang.
   grid's line.
 
 **Replies and settings**
-- A line that starts with a digit or a sign is answered for the latitude that it reads as, and
-  `distance X` or `distance X m` for the number X. They're refused only if that latitude or distance
-  is. No line but a blank one is passed over.
+- A line that starts with a digit or a sign is answered for the latitude that it reads as under the
+  current `angles`, and `distance X` or `distance X m` for the number X. They're refused only if
+  that latitude or distance is. No line but a blank one is passed over.
 - An answer names the current ellipsoid and order, and shows the arc, northing or latitude that's
   computed with them, and its bounds. Working out the bounds, and writing the digits of a length or
   a bound, are only tested.
@@ -138,8 +164,12 @@ Except where they say so, these don't rule out a crash or a hang.
 - `raise` goes to the first order, from the current one up, whose bound for "everywhere" meets
   the tolerance. It's refused only if there's no such order or no tolerance.
 - A line changes the ellipsoid only if it starts with `ellipsoid`, the order only with `order` or
-  `raise`, the tolerance only with `tolerance`, and the grid only with `grid`. A refused line
-  changes nothing.
+  `raise`, the tolerance only with `tolerance`, the grid only with `grid`, and how angles are read
+  only with `angles`. A refused line changes nothing.
+- `angles packed` and `angles decimal` are always accepted, and set what they name. Any other line
+  whose first word is `angles` is refused.
+- While angles are packed, a reply to a setting has the line `angles packed`, after any grid's line
+  and before any verdict. That no other reply has it is only tested.
 - An order, a tolerance, or an axis and a flattening that's accepted is set to what was typed.
 
 That a setting's line reaches its command, and that a name or a menu's row gives the right
@@ -163,7 +193,8 @@ ellipsoids, grids, orders and latitudes, up to the ends of their ranges:
 - No run of commands crashes.
 
 The menu, the history and piped input are tested on a simulated machine, and test/run.sh takes the
-built program from pole to pole and back, with and without a grid.
+built program from pole to pole and back, with and without a grid. It also compares the replies to
+40,000 packed latitudes with those to the same ones with spaces.
 
 ## What's checked as it runs
 The program stops, and gives no answer, if a bound or a northing isn't finite, or if the search for
