@@ -150,6 +150,14 @@ pub fn Session.run(edit self, line: Str) -> Reply {
     }
   }
 
+  // Every setting gets the same reply, which gives the settings as they then stand.
+  claim if succeeds
+      and result is :text(text)
+      and tidied(line).word_list() is [first, ..]
+      and first is "ellipsoid" | "order" | "tolerance" | "raise" | "grid" | "angles" {
+    @tells_truly(text, answer.for_settings(@series, @grid, @angles))
+  }
+
   // Either way to read angles can always be chosen, and anything else is refused.
   claim if tidied(line).word_list() is ["angles", ..] {
     succeeds == (tidied(line).word_list() is [_, "packed"] | [_, "decimal"])
