@@ -109,71 +109,85 @@ northings hold only on the central meridian.** A point east or west of it has a 
 - "Everywhere", its verdict and `raise` go by the greatest bounds that any query could show.
 
 ## What's proved
-Except where they say so, these don't rule out a crash or a hang.
+The proofs are about how a line is read and answered. These gaps apply to all of them:
+- **Accuracy is [only tested](#whats-only-tested).** No proof says that a computed arc or northing
+  is right, or that a bound is true.
+- They start from a line's text. Getting each line from the pipe or the terminal, keeping the
+  settings from one line to the next, and printing every reply and refusal are only tested.
+- Reading a number's digits, writing those of a length or a bound, and the wording of a refusal are
+  only tested.
+- They don't rule out a crash or a hang, except where they say so.
 
-**Latitudes and ellipsoids**
-- A latitude is refused unless its minutes and seconds are below sixty and its total is within
-  ninety degrees. One that passes, with nothing but zeros after a fraction, is accepted, to the
-  nearest 0.0000001". Splitting the typed text into those numbers is only tested.
-- A packed latitude, with any number of decimal places and any sign or hemisphere, is read as the
-  same latitude as its degrees, minutes and seconds with spaces, or refused for the same reason.
-  That `angles packed` leaves every other latitude and number alone is only tested.
+**Latitudes**
+- A latitude is refused if its minutes or seconds are sixty or more, if its total is over ninety
+  degrees, or if a fraction comes before a part that isn't zero, as in `45.5 30`. Otherwise it's
+  accepted, to the nearest 0.0000001". Splitting the text into those parts and a direction is only
+  tested.
+- A packed latitude is read just as its degrees, minutes and seconds are with spaces, or is refused
+  for the same reason. That holds for any sign, hemisphere and number of decimal places. That
+  `angles packed` leaves every other latitude and number alone is only tested.
+- The latitude in every answer reads back as the same latitude, whether or not angles are packed.
+  That holds for degrees, minutes and seconds, and for decimal degrees with their mark.
 - No text makes the latitude reader crash or hang.
-- The latitude in every answer reads back as the same latitude, whether it's in degrees, minutes and
-  seconds or in decimal degrees with its mark, and whether or not angles are packed.
-- No ellipsoid is ever used whose flattening isn't strictly between zero and one-half. A typed one
-  whose axis and flattening are in range is accepted, with the numbers that were typed.
 
-**Arcs and their inverse**
+**Ellipsoids and grids**
+- An ellipsoid's flattening is always strictly between zero and one-half. A grid's scale is always
+  from 0.9 to 1.1, and its false northing's size is never over twice the semi-major axis.
+- An ellipsoid or a grid that reads properly is refused only if it would break those limits, or if
+  the axis isn't from 1e-15 to 1e15 meters.
+- An ellipsoid that's accepted has the axis and flattening that were typed. That a name or a menu's
+  row gives the right ellipsoid is only tested.
+- A grid that's accepted has the origin, scale, false northing and unit that were typed. Splitting
+  the line at its commas, the units' sizes, and that the origin follows `angles` are only tested.
+
+**Distances**
 - A distance is refused just when it's beyond the pole, as computed at order 50, by more than half
-  the rounding bound. Otherwise the search ends, and never on the wrong side of the equator.
-- The next three hold provided that the computed arcs start at zero, grow with each 0.0000001" north
-  of the equator, and stay within that limit. That condition is only tested.
+  the rounding bound. Otherwise the search for its latitude ends, and never on the wrong side of
+  the equator.
+- The next three assume that computed arcs start at zero, grow with each 0.0000001" north of the
+  equator, and stay within that limit. That assumption is only tested.
   - Of any two latitudes, in either hemisphere, the one further north has the greater computed arc.
   - A distance gives the latitude whose computed arc is nearest to it.
   - Every computed arc is accepted as a distance, and gives back exactly its latitude. That it still
     does once it's rounded for printing is only tested.
 
-**Grids**
-- No grid is ever used whose scale isn't from 0.9 to 1.1, or whose false northing's size is over
-  twice the semi-major axis. A grid that reads properly is refused just when it would be over, and
-  so is an ellipsoid, from the menu or typed.
-- A grid that's accepted has the origin, scale, false northing and unit that its parts read as.
-  Splitting the line at its commas, reading a number's digits, the units' sizes, and that the origin
-  follows the `angles` setting are only tested.
-- `northing N` is answered for the number that N reads as, and shows it. It's refused just when
-  there's no grid, it names another unit, N isn't a number, or the search refuses N. Which northings
-  the search refuses, and the northings and latitudes that are computed, are only tested.
-- On a grid, a northing, a latitude found from one and a reply to a setting all show the current
-  grid's line.
-
-**Replies and settings**
-- A line that starts with a digit or a sign is answered for the latitude that it reads as under the
-  current `angles`, and `distance X` or `distance X m` for the number X. They're refused only if
-  that latitude or distance is. No line but a blank one is passed over.
+**Answers**
+- A line that starts with a digit or a sign is answered for the latitude that it gives under the
+  current `angles`. `distance X` and `distance X m` are answered for the number X. Any latitude or
+  distance that passes the rules above gets an answer, and only a blank line is ignored.
+- `northing N` is answered for the number N, and shows it. It's refused just when there's no grid,
+  it names another unit, N isn't a number, or N is judged to be past a pole. That judgment, and the
+  latitude that's found, are only tested.
 - An answer names the current ellipsoid and order, and shows the arc, northing or latitude that's
-  computed with them, and its bounds. Working out the bounds, and writing the digits of a length or
-  a bound, are only tested.
-- If a tolerance is set, an answer says "meets the tolerance" just when the two bounds that it shows
-  in meters, added exactly, come to no more than that tolerance. It says "doesn't meet" just when
-  truncation alone is over it. A reply to a setting is judged in the same way, by the bounds for
-  "everywhere". That the bounds are true, and that no query's are greater than those, is only
-  tested.
-- An answer that's printed, to a pipe or a terminal, is printed unchanged. That none is left out is
-  only tested.
-- `raise` goes to the first order, from the current one up, whose bound for "everywhere" meets
-  the tolerance. It's refused only if there's no such order or no tolerance.
+  computed with them, and its bounds.
+- On a grid, a northing, a latitude found from one and a reply to a setting all have the current
+  grid's line.
+- An answer that's printed, to a pipe or a terminal, is printed unchanged.
+
+**The tolerance**
+- If a tolerance is set, an answer ends with one of three verdicts. They go by the two bounds that
+  it shows in meters, added exactly.
+  - "meets the tolerance" means that their sum is no more than the tolerance.
+  - "doesn't meet the tolerance" means that truncation alone is over it.
+  - "truncation meets the tolerance …, but rounding may exceed it" means that only the sum is over.
+- A reply to a setting is judged in the same way, by its bound for "everywhere" and a rounding bound
+  that it doesn't show. That no query has greater bounds than those is only tested.
+- `raise` goes to the first order, from the current one up, whose bound for "everywhere" meets the
+  tolerance. It's refused only if there's no such order or no tolerance.
+
+**Settings**
 - A line changes the ellipsoid only if it starts with `ellipsoid`, the order only with `order` or
   `raise`, the tolerance only with `tolerance`, the grid only with `grid`, and how angles are read
   only with `angles`. A refused line changes nothing.
+- An order or a tolerance that's accepted is set to what was typed.
 - `angles packed` and `angles decimal` are always accepted, and set what they name. Any other line
   whose first word is `angles` is refused.
 - While angles are packed, a reply to a setting has the line `angles packed`, after any grid's line
   and before any verdict. That no other reply has it is only tested.
-- An order, a tolerance, or an axis and a flattening that's accepted is set to what was typed.
 
-That a setting's line reaches its command, and that a name or a menu's row gives the right
-ellipsoid, are only tested.
+The rules on when `raise`, an ellipsoid or a grid is refused, and on the order that `raise` picks,
+are proved of the commands themselves. That a typed line reaches its command is only tested, as is
+accepting every valid order and tolerance.
 
 ## What's only tested
 The truncation bound is derived in src/series.stet, but the series' values and its bounds rest on
