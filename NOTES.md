@@ -1,10 +1,7 @@
 # Notes
 
 ## Open questions
-- Should a number with a degree mark stay in decimal degrees under `angles packed`? It does now. The
-  ticket says that one number is read as DD.MMSS, and doesn't mention the mark. But answers print
-  latitudes such as `45.50430555556°`, which by rule 3 have to read back, and as DD.MMSS that one
-  would be 38 km away. `45.3°` is read in the same way, so that trailing zeros don't move a point.
+None.
 
 ## Rules that must always hold
 1. An answer is never further from the truth, for the numbers as typed, than the bounds that it
