@@ -74,6 +74,30 @@ test "a refusal leaves angles packed, and the exit code is 1" with scenarios {
   })
 }
 
+test "a second column never unpacks a latitude or an origin" with scenarios {
+  refused = [
+    "45.30155 0",
+    "45.30155\t0.000",
+    "45.0000 30",
+    "-45.3 0 0",
+    "45.3:0",
+    "45.3°0",
+    "45.30155 0 N",
+    "grid 49.3 0",
+  ]
+  with_tool(() => {
+    run = run_command("", input: "angles packed\n{refused.join("\n")}\n45.30155 N\n")
+    expect run.stdout == """
+      WGS 84, order 4: truncation ≤ 0.0000029 m everywhere
+        angles packed
+      arc 5040991.23581059 m at 45°30'15.5000000"N on WGS 84
+        order 4, truncation ≤ 0.0000015 m, rounding ≤ 0.0000032 m
+
+      """
+    expect run.exit_code == 1 and run.stderr.count("while angles are packed") == refused.size
+  })
+}
+
 test "each answer comes before the next line is read" with scenarios {
   with_tool(() => {
     process = start_command("")

@@ -270,10 +270,19 @@ test "an answer shows how its latitude was read, and has no angles line" {
     ("90.0000", "90°00'00.0000000\"N"),
     ("45 30.5", "45°30'30.0000000\"N"),
     ("45:30:15.5", "45°30'15.5000000\"N"),
+    ("45 30 15.5", "45°30'15.5000000\"N"),
+    ("45.3°", "45°18'00.0000000\"N"),
+    ("12 45.30155", "12°45'18.0930000\"N"),
   )
   settings = each("grid off", "grid 49 30", "tolerance 0.001")
   text = after([settings, "angles packed", typed])
   expect text.contains(" at {place} on ") and text == after([settings, place])
+}
+
+test "while angles are decimal, degrees with a point may be followed by other parts" {
+  (typed, place) =
+    each(("45.30155 0", "45°18'05.5800000\"N"), ("45.0 30.0 15.5", "45°30'15.5000000\"N"))
+  expect after(["angles packed", "angles decimal", typed]).contains(" at {place} on ")
 }
 
 test "a packed latitude is refused in the same words as it is with spaces" {
