@@ -86,6 +86,41 @@ pub proof fn packed_reads_as_spaced(
   }
 }
 
+// While angles are packed, degrees with a point are only accepted alone, which is the packed form
+// above, or alone with their mark. So nothing else that follows them can make them decimal degrees.
+pub proof fn packed_point_stands_alone(
+  text: Str,
+  sign: Str,
+  degrees: [u8],
+  places: [u8],
+  rest: [u8],
+) {
+  require sign is "" | "+" | "-", is_digits(degrees), is_digits(places)
+  require rest.size == 0 or not '0' <= rest[0] <= '9'
+  require text.bytes == sign.bytes + degrees + "." + places + rest
+  claim if parse(text, :packed) returns _ {
+    is_ending(rest.strip_prefix("°") else rest.strip_prefix("º") else rest)
+  }
+
+  if read_direction(text.bytes) returns direction {
+    unsigned = direction.1
+    tail = if sign == "" and text.bytes[text.size - 1] is 'N' | 'n' | 'S' | 's' {
+      rest[..rest.size - 1]
+    } else {
+      rest
+    }
+
+    prove unsigned == degrees + "." + places + tail
+    digits_split(unsigned, degrees, "." + places + tail)
+    digits_split(places + tail, places, tail)
+  }
+}
+
+// There's nothing but blanks, and perhaps a hemisphere at the end.
+pub spec fn is_ending(rest: [u8]) -> Bool {
+  is_blanks(if rest.last() is some('N' | 'n' | 'S' | 's') { rest[..rest.size - 1] } else { rest })
+}
+
 pub spec fn is_digits(run: [u8]) -> Bool {
   run.size > 0 and every byte in run { '0' <= byte <= '9' }
 }
