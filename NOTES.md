@@ -23,6 +23,8 @@ None.
 14. A packed latitude gets exactly the answer, or the refusal, that the same degrees, minutes and
     seconds get when they're typed with spaces.
 15. With `angles decimal`, no latitude is read as packed, and no reply has an `angles` line.
+16. While angles are packed, a number that has a point and no degree mark is never taken as decimal
+    degrees.
 
 ## Other rules
 - A latitude is rounded to the nearest 0.0000001", after its ranges are checked. The rounding bound
@@ -30,7 +32,9 @@ None.
 - Degrees and decimal minutes are accepted too. Only the last part that isn't zero can have a
   fraction, and a number needs a digit on each side of its point.
 - A latitude takes a sign or a final N or S, but not both. A final `s` is south, even after seconds.
-- Under `angles packed`, a number that's followed by `°` or `º` is still in decimal degrees.
+- Under `angles packed`, one number that's followed by `°` or `º` is still in decimal degrees.
+- Under `angles packed`, two or three parts whose degrees have a point are refused for that reason,
+  even if a part is also out of range.
 - The semi-major axis has to be from 1e-15 to 1e15 meters, to keep the arithmetic in range.
 - A flattening is judged as the nearest F64, so one within about 3e-17 of one-half is refused.
 - Orders start at 2, since at order 1 arcs all but stop increasing at the equator as the flattening

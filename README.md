@@ -72,7 +72,10 @@ read that way, until `angles decimal`.
 - A grid's origin is read in the same way. A grid that's already set doesn't move.
 - **A number with a degree mark is still in decimal degrees,** so `45.3°` is 45°18'. To type an
   answer's `45.50430555556°` back in, keep its mark.
-- Latitudes in two or three parts, and all other numbers, are read as usual.
+- **A line must have no other columns,** such as a height or a point's number. A latitude or an
+  origin in two or three parts is refused if its degrees have a point, as in `45.30155 0`. But
+  `12 45.30155` can't be told from degrees and minutes, and is answered at 12°45'18.093".
+- Other latitudes in two or three parts, and all other numbers, are read as usual.
 - The setting is kept when others change. While it's on, each reply to a setting, and to `grid`
   alone, has the line `angles packed`.
 
@@ -124,7 +127,9 @@ The proofs are about how a line is read and answered. These gaps apply to all of
   accepted, to the nearest 0.0000001". Splitting the text into those parts and a direction is only
   tested.
 - A packed latitude is read just as its degrees, minutes and seconds are with spaces, or is refused
-  for the same reason. That holds for any sign, hemisphere and number of decimal places. That
+  for the same reason. That holds for any sign, hemisphere and number of decimal places.
+- While angles are packed, degrees with a point are refused if anything follows them but their mark,
+  blanks and a hemisphere. So without the mark they're never taken as decimal degrees. That
   `angles packed` leaves every other latitude and number alone is only tested.
 - The latitude in every answer reads back as the same latitude, whether or not angles are packed.
   That holds for degrees, minutes and seconds, and for decimal degrees with their mark.

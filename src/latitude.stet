@@ -22,6 +22,7 @@ pub table Problem | message: Str {
   unreadable      | "expected a latitude, such as 45.5 or 45 30 0 N"
   two_directions  | "a latitude takes a sign or N or S, but not both"
   inner_fraction  | "only the last part of a latitude can have a fraction"
+  packed_in_parts | "while angles are packed, degrees with a point can't have another part or column"
   sixty_minutes   | "minutes must be below 60"
   sixty_seconds   | "seconds must be below 60"
   beyond_pole     | "a latitude must be within 90 degrees of the equator"
@@ -279,14 +280,21 @@ fn read_parts(text: [u8], angles: Angles) -> Parts {
     return Parts { is_south, degrees, minutes: Number {}, seconds: Number {} }
   }
 
-  (minutes, after_minutes) = read_part(skip_colon(after_degrees), :minutes)
-  if after_minutes.is_empty() {
-    return Parts { is_south, degrees, minutes, seconds: Number {} }
-  }
+  (minutes, seconds) = read_minutes_and_seconds(after_degrees)
+
+  // This goes by the point and not the fraction, since 45.0000 is a packed latitude too.
+  has_point = split_digits(unsigned).1.starts_with(".")
+  if angles == :packed and has_point { fail Problem.packed_in_parts }
+  Parts { is_south, degrees, minutes, seconds }
+}
+
+fn read_minutes_and_seconds(text: [u8]) -> (Number, Number) {
+  (minutes, after_minutes) = read_part(skip_colon(text), :minutes)
+  if after_minutes.is_empty() { return (minutes, Number {}) }
 
   (seconds, after_seconds) = read_part(skip_colon(after_minutes), :seconds)
   if not after_seconds.is_empty() { fail Problem.unreadable }
-  Parts { is_south, degrees, minutes, seconds }
+  (minutes, seconds)
 }
 
 // Reads DD.MMSS, or returns none unless the text is just a number with decimal places. So a number

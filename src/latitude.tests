@@ -129,6 +129,7 @@ test "typed text is accepted just when the spec allows, as the angle that it spe
   nearest = direction.sign * Int((2 * steps + scale) / (2 * scale))
   parsed: Int? = parse(text + direction.suffix) catch _ { none }
   expect parsed == if is_valid { nearest } else { none }
+  if count > 1 { expect outcome(text, :packed) == outcome(text, :decimal) }
 }
 
 test "a packed latitude's places are its minutes and seconds, and missing ones are zeros" {
@@ -152,7 +153,7 @@ expect parse(each("91.0", "90.0001", "90.{"0".repeat(30)}1"), :packed) fails :be
 expect parse("-45.3 S", :packed) fails :two_directions
 
 expect parse(
-  each("45.", ".3", "45. N", "45.3:", "45.3'", "45.3e0", "99999999999999999999.3"),
+  each("45.", ".3", "45. N", "45.3:", "45.3'", "45.3e0", "45.3 0 0 0", "99999999999999999999.3"),
   :packed,
 ) fails :unreadable
 
@@ -162,9 +163,14 @@ fn outcome(text: Str, angles: Angles) -> Text {
 }
 
 test "two or three parts, or a number with a degree mark, are never packed" {
-  text = each("45 30.5", "45:30:15.5", "45.75 0", "45.3 30", "45.3°", "-45.75º", "45.3° N")
+  text = each("45 30.5", "45:30:15.5", "45.3°", "-45.75º", "45.3° N")
   expect outcome(text, :packed) == outcome(text, :decimal)
 }
+
+expect parse(
+  each("45.75 0", "45.3 30", "45.30155 12.5", "45.30155 120", "91.0 0", "45.0º 30′ 15 S"),
+  :packed,
+) fails :packed_in_parts
 
 // A run of zeros or nines puts the digits that follow it near a carry, or past the 18th place.
 type Run = Int where 0 <= it <= 30
