@@ -124,6 +124,20 @@ test "a grid's refusal says what's wrong" {
   expect refusal(each("grid off, 1", "grid on")).starts_with("in the grid's origin, expected")
 }
 
+test "a decimal comma in a scale is refused, and the grid stays" {
+  var calculator = session_after(["ellipsoid airy", "grid 53 30, 1.000035"])
+  line = each("grid 53 30, 1,000035", "grid 53 30,1,05", "grid 53 30, 1, -035 ft")
+  expect calculator.refusal(line).contains("a decimal needs a point")
+  expect calculator.ask("54").lines()[0]
+    == "northing 55647.14656075 m at 54°00'00.0000000\"N on Airy 1830"
+}
+
+test "a false northing may be zero, or have a zero before its point" {
+  (parts, meters) =
+    each((",1,35", "35"), (", 1, 0", "0"), (", 1, 0.5", "0.5"), (", 1, -0.05", "-0.05"))
+  expect after(["grid 53 30{parts}"]).lines()[1] == "  grid 53°30'00.0000000\"N, 1, {meters} m"
+}
+
 test "a grid's bound everywhere is at the further pole, and raise goes by it" {
   var calculator = session_after(["order 2", "tolerance 0.0015"])
   expect calculator.ask("raise").starts_with("WGS 84, order 3:")
