@@ -32,6 +32,21 @@ expect parse(
 expect parse("0, 1, 5 {each("km", "feet", "000")}") fails Problem.bad_unit
 expect parse(each("0, 0.9996, 500,000", "0, 1, 5 m,", "0, 1, 5, ft")) fails Problem.too_many_parts
 
+type Digit = Int where 0 <= it <= 9
+type Places = List<Digit> where 1 <= it.size <= 12
+
+// The exception is 1,1, which can't be told from a scale and a false northing.
+test "a scale with a decimal comma is refused, or sets the grid that was meant" (places: Places) {
+  digits = places.map(digit => "{digit}").join("")
+  for (whole, fraction) in [("0", "9{digits}"), ("1", "0{digits}"), ("1", digits)] {
+    for rest in ["", ", 0", ", -100000 ft"] {
+      meant = parse("49, {whole}.{fraction}{rest}") catch _ { continue }
+      found = parse("49, {whole},{fraction}{rest}") catch _ { continue }
+      expect found == meant or meant.scale == 1.1
+    }
+  }
+}
+
 test "a grid's command sets the same grid" (shape: Shape, layout: Layout) {
   chosen = layout.grid(shape.ellipsoid())
   expect chosen.fits(shape.ellipsoid())
