@@ -60,6 +60,8 @@ None.
   dropped. A printed northing is rounded half away from zero, and is never minus zero.
 - A scale is read as the nearest F64, and judged as it's then shown. The limit on a false northing
   takes the axis in the same way, and is then exact in every unit.
+- A false northing such as `035` or `-00.5` is refused for its leading zero, whatever follows it. No
+  other number is.
 - A grid's part can't be empty, so `grid 49,` is refused. A unit needs a space before it.
 - Lengths are shown to as many places as give the axis 15 digits. Bounds are rounded up to two.
 - Commands may be in either case, and a distance or a tolerance may be followed by ` m`.

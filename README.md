@@ -102,6 +102,9 @@ northings hold only on the central meridian.** A point east or west of it has a 
   `usft` (1200/3937 m), and is that of the false northing and of every northing.
 - Parts may be left off from the right, and default to 1, 0 and `m`. So `grid 60` measures plain
   arcs from 60°. The `grid` line in a reply can be typed back in to set the same grid.
+- **Commas always separate a grid's parts,** so a decimal needs a point. A false northing that starts
+  with a zero and another digit is refused, which catches the scale in `grid 53 30, 1,000035`. But
+  `1,1` is two parts: a scale of 1, and a false northing of 1 m.
 - The grid is kept when the ellipsoid, the order or the tolerance changes. A grid or an ellipsoid is
   refused if the false northing's size would be over twice the semi-major axis.
 - `northing N` may be followed by the grid's unit, but no other. One that's further past a pole than
@@ -139,7 +142,7 @@ The proofs are about how a line is read and answered. These gaps apply to all of
 - An ellipsoid's flattening is always strictly between zero and one-half. A grid's scale is always
   from 0.9 to 1.1, and its false northing's size is never over twice the semi-major axis.
 - An ellipsoid or a grid that reads properly is refused only if it would break those limits, or if
-  the axis isn't from 1e-15 to 1e15 meters.
+  the axis isn't from 1e-15 to 1e15 meters. Which false northings read properly is only tested.
 - An ellipsoid that's accepted has the axis and flattening that were typed. That a name or a menu's
   row gives the right ellipsoid is only tested.
 - A grid that's accepted has the origin, scale, false northing and unit that were typed. Splitting
@@ -209,6 +212,7 @@ ellipsoids, grids, orders and latitudes, up to the ends of their ranges:
 - The origin's northing is exactly the false northing, to the places shown.
 - A pole's true northing is accepted, and one that's past it by the bounds there is refused.
 - A printed `grid` line, typed back in, sets the same grid.
+- A scale with a decimal comma is refused or sets the grid that was meant, unless it's 1.1.
 - No run of commands crashes.
 
 The menu, the history and piped input are tested on a simulated machine, and test/run.sh takes the

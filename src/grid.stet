@@ -26,6 +26,7 @@ pub table Problem    | message: Str {
   too_many_parts     | "a grid has up to three parts, as in: grid 49 N, 0.9996, -100000 m"
   bad_scale          | "a grid's scale must be a number from 0.9 to 1.1"
   bad_false_northing | "expected a false northing, such as -100000 or 500000 ft"
+  leading_zero       | "a false northing can't start with 0 and another digit; a decimal needs a point"
   bad_unit           | "a grid's unit must be m, ft or usft"
 }
 
@@ -60,6 +61,10 @@ fn from_parts(origin_text: Str, scale_text: Str, length_text: Str, angles: Angle
 }
 
 fn read_length(text: Str) -> (exact.Number, Unit) {
+  // Such a number is likely to be the rest of a scale with a decimal comma, as in 1,000035.
+  unsigned = text.strip_prefix("-") else text.trim_prefix("+")
+  if unsigned.bytes is ['0', '0'..='9', ..] { fail Problem.leading_zero }
+
   (number, unit) = match text.words().list() {
     [number] => (number, Unit.m)
     [number, name] => (number, Unit.from_name(name) else fail Problem.bad_unit)

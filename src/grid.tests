@@ -29,6 +29,10 @@ expect parse(
   "0, 1, {each("", "ft", "5ft", "inf", "1e999", "500 000 m")}"
 ) fails Problem.bad_false_northing
 
+expect parse(
+  "0, 1, {each("", "+", "-")}{each("00", "09", "00.5", "035 ft", "05 km")}"
+) fails Problem.leading_zero
+
 expect parse("0, 1, 5 {each("km", "feet", "000")}") fails Problem.bad_unit
 expect parse(each("0, 0.9996, 500,000", "0, 1, 5 m,", "0, 1, 5, ft")) fails Problem.too_many_parts
 
