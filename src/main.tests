@@ -147,6 +147,17 @@ test "a terminal has a menu of ellipsoids, and a history of lines" with scenario
   })
 }
 
+test "what isn't a name chooses nothing at the menu" with scenarios {
+  typed = each("WGS 1972", "grs67", "6378137 1/297", "45")
+  with_tool(() => {
+    process = start_at_menu()
+    press(process, typed, "{typed}  0/11")
+    process.type_text("\r")
+    expect not becomes_true(1s, () => screen(process).contains("Type a latitude"))
+    press(process, "\u{1b}", "WGS 84, order 4")
+  })
+}
+
 test "the order and the tolerance outlast the menu" with scenarios {
   (keys, name) = each(("\u{1b}", "GRS 80"), ("airy\r", "Airy 1830"))
   with_tool(() => {
