@@ -1,6 +1,7 @@
 // These tests run the real main on a simulated machine.
 import extra/tui
 import server/scenarios { CommandResult, HostProcess, becomes_true, run_command, start_command }
+import ./ellipsoid { Preset }
 
 fn with_tool(scene: fn()) { scenarios.run(main, autostart: false, scene) }
 
@@ -155,6 +156,41 @@ test "what isn't a name chooses nothing at the menu" with scenarios {
     process.type_text("\r")
     expect not becomes_true(1s, () => screen(process).contains("Type a latitude"))
     press(process, "\u{1b}", "WGS 84, order 4")
+  })
+}
+
+fn has_in_order(names: Str, typed: Str) -> Bool {
+  var found = 0
+  for letter in names.lower_ascii().bytes {
+    if typed.get(found) == letter { found += 1 }
+  }
+
+  found == typed.size
+}
+
+type Picks = List<u8> where 1 <= it.size <= 4
+
+// What's typed is picked from all that's known of one ellipsoid: its names and its numbers.
+test "the menu offers just the rows whose names match" (preset: Preset, picks: Picks)
+    with scenarios {
+  known = "{preset.name}{preset.title}{preset.axis}1/{preset.inverse_flattening}"
+  letters = known.lower_ascii().replace(" ", "")
+  typed = picks.map(pick => "{Char(letters[Int(pick) % letters.size])}").join("")
+  names = Preset.all.map(listed => "{listed.name} {listed.title}") + ["other"]
+  with_tool(() => {
+    press(start_at_menu(), typed, "{typed}  {names.count(name => has_in_order(name, typed))}/11")
+  })
+}
+
+test "each ellipsoid is chosen by either name, and the terminal has shown its numbers"
+    with scenarios {
+  preset = each(Preset.all)
+  typed = each(preset.name, preset.title, preset.title.lower_ascii())
+  with_tool(() => {
+    process = start_at_menu()
+    press(process, "{typed}\r", "{preset.title}, order 4")
+    expect process.terminal_output()
+      .contains("a = {preset.axis} m, f = 1/{preset.inverse_flattening}")
   })
 }
 
