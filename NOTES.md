@@ -1,7 +1,9 @@
 # Notes
 
 ## Open questions
-None.
+- Should the menu only match a name's letters when they're side by side? It takes them scattered
+  over a row's two names, so `c66` finds Clarke 1866. But `etrs89` then finds Everest 1830 (1937),
+  and the latitude `30` finds Airy 1830. The row is shown before Enter is pressed.
 
 ## Rules that must always hold
 1. An answer is never further from the truth, for the numbers as typed, than the bounds that it

@@ -69,6 +69,11 @@ pub fn Preset.ellipsoid(self) -> Ellipsoid {
   Ellipsoid.new(@title, @axis, 1.0 / @inverse_flattening) catch _ { panic("a preset is invalid") }
 }
 
+// The short name and the full one, in columns.
+pub fn Preset.names(self) -> Text { "{@name.pad_end(15)}{@title}" }
+
+pub fn Preset.numbers(self) -> Text { "a = {@axis} m, f = 1/{@inverse_flattening}" }
+
 // The third flattening n = (a - b) / (a + b), which is below 1/3.
 pub fn Ellipsoid.third_flattening(self) -> F64 { @flattening / (2.0 - @flattening) }
 

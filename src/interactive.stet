@@ -46,11 +46,19 @@ pub fn run() {
 
 // The menu's last row starts the command for an ellipsoid of the user's own, for them to finish.
 fn choose_ellipsoid(edit calculator: Session, edit input: prompt.Input) {
-  rows = session.preset_rows() + ["other          type a semi-major axis and a flattening"]
+  // What's typed is matched against the whole of a row, so a row has nothing but names.
+  rows = Preset.all.map(preset => preset.names()) + ["other"]
   var menu = prompt.Menu.new("Ellipsoid", rows)
   menu.height = rows.size
   choice = terminal.prompt(screen => with screen_io.ScreenIo = screen {
-    menu.select() catch _ { none }  // Ctrl-C and Ctrl-D close the menu, as Esc does.
+    row = menu.select() catch _ { none }  // Ctrl-C and Ctrl-D close the menu, as Esc does.
+
+    // The numbers go where the menu is drawn, which is a terminal even if an output is redirected.
+    if Preset.all.get(try row) is some(preset) {
+      screen_io.ScreenIo.write("  {preset.numbers()}\n")
+    }
+
+    row
   })
 
   index = choice else {

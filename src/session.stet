@@ -362,10 +362,7 @@ fn Session.answer_northing(self, text: Str, unit: Str?) -> Text {
 
 // Returns a row for each preset, in the order of `Preset.all`.
 pub fn preset_rows() -> List<Text> {
-  Preset.all.map(preset => {
-    names = "{preset.name.pad_end(15)}{preset.title.pad_end(21)}"
-    "{names}a = {preset.axis} m, f = 1/{preset.inverse_flattening}"
-  })
+  Preset.all.map(preset => "{preset.names().pad_end(36)}{preset.numbers()}")
 }
 
 fn read_preset(name: Str) -> Preset {
