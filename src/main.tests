@@ -196,6 +196,21 @@ test "each ellipsoid is chosen by either name, and the terminal has shown its nu
   })
 }
 
+test "the menu opens on the current ellipsoid, or on other if its numbers were typed"
+    with scenarios {
+  with_tool(() => {
+    process = start_at_menu()
+    press(process, "\r", "WGS 84, order 4")
+    press(process, "ellipsoid airy\r", "Airy 1830, order 4")
+    press(process, "ellipsoid\r", "Everest 1830")
+    press(process, "\r45\r", "arc 4984583.20262650 m at 45°00'00.0000000\"N on Airy 1830")
+    press(process, "ellipsoid 3396190 1/169.894\r", "f = 1/169.894, order 4")
+    press(process, "ellipsoid\r", "> other")
+    press(process, "\r", "Add the semi-major axis")
+    press(process, "1000 1/4\r", "a = 1000 m, f = 1/4, order 4")
+  })
+}
+
 test "the order and the tolerance outlast the menu" with scenarios {
   (keys, name) = each(("\u{1b}", "GRS 80"), ("airy\r", "Airy 1830"))
   with_tool(() => {
