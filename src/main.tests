@@ -211,6 +211,29 @@ test "the menu opens on the current ellipsoid, or on other if its numbers were t
   })
 }
 
+// The ways to set an ellipsoid. Even a listed one's numbers are the user's own when they're typed.
+type Choice = at_menu(Preset) | by_name(Preset) | by_numbers(Preset)
+type Choices = List<Choice> where it.size <= 3
+
+test "Enter alone at the menu never changes the ellipsoid" (choices: Choices) with scenarios {
+  with_tool(() => {
+    process = start_at_menu()
+    press(process, "\r", "WGS 84, order 4")
+    for choice in choices {
+      (keys, name) = match choice {
+        :at_menu(preset) => ("ellipsoid\r{preset.name}\r", "{preset.title}")
+        :by_name(preset) => ("ellipsoid {preset.name}\r", "{preset.title}")
+        :by_numbers(preset) =>
+          ("ellipsoid {preset.axis} 1/{preset.inverse_flattening}\r", preset.numbers())
+      }
+
+      // Ctrl-L clears the screen of earlier replies, and Ctrl-C drops any command that's begun.
+      press(process, "{keys}\u{c}ellipsoid\r", "Ellipsoid\n")
+      press(process, "\r\u{3}45\r", "\"N on {name}\n")
+    }
+  })
+}
+
 test "the order and the tolerance outlast the menu" with scenarios {
   (keys, name) = each(("\u{1b}", "GRS 80"), ("airy\r", "Airy 1830"))
   with_tool(() => {
