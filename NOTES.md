@@ -27,6 +27,7 @@
 15. With `angles decimal`, no latitude is read as packed, and no reply has an `angles` line.
 16. While angles are packed, a number that has a point and no degree mark is never taken as decimal
     degrees.
+17. Enter alone at the menu never changes the ellipsoid.
 
 ## Other rules
 - A latitude is rounded to the nearest 0.0000001", after its ranges are checked. The rounding bound

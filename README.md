@@ -47,9 +47,10 @@ and Up and Down recall earlier lines.
 | `raise` | raise the order until the truncation bound meets the tolerance for every query |
 | `help`, `quit` | list the commands, or stop |
 
-Typing at the menu keeps the rows whose names have those characters in order, and Enter chooses the
-marked row and shows its axis and flattening. Those numbers aren't searched, so to give your own,
-choose `other`.
+The menu opens on the current ellipsoid, or on `other` if you typed its axis and flattening. Typing
+there keeps the rows whose names have those characters in order, and Enter chooses the marked row
+and shows its axis and flattening. Those numbers aren't searched, so to give your own, choose
+`other`.
 
 It also answers piped lines. A refused line is reported on standard error and the rest are still
 answered, but the exit code is then 1.

@@ -50,6 +50,10 @@ fn choose_ellipsoid(edit calculator: Session, edit input: prompt.Input) {
   rows = Preset.all.map(preset => preset.names()) + ["other"]
   var menu = prompt.Menu.new("Ellipsoid", rows)
   menu.height = rows.size
+
+  // A typed ellipsoid is named by its numbers, so it never equals a preset.
+  current = Preset.all.find_where(preset => preset.ellipsoid() == calculator.series.ellipsoid)
+  menu.set_cursor(current else rows.size - 1)
   choice = terminal.prompt(screen => with screen_io.ScreenIo = screen {
     row = menu.select() catch _ { none }  // Ctrl-C and Ctrl-D close the menu, as Esc does.
 
