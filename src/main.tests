@@ -296,6 +296,19 @@ test "Esc and Ctrl-C close the menu, Ctrl-C drops a line, and Ctrl-D ends" with 
   })
 }
 
+test "Tab separates at the prompt" with scenarios {
+  with_tool(() => {
+    process = start_at_menu()
+    press(process, "\r", "WGS 84, order 4")
+    press(process, "1\t5.5\r", "arc 120710.39777099 m at 1°05'30.0000000\"N on WGS 84")
+    press(process, "45\t30\t15.5\r", " at 45°30'15.5000000\"N")
+
+    // It does so wherever the cursor is: here, after three Lefts, and then on a second line.
+    press(process, "25.5{"\u{1b}[D".repeat(3)}\t\r", " at 2°05'30.0000000\"N")
+    press(process, "0\u{1b}\r3\t5.5\r", " at 3°05'30.0000000\"N")
+  })
+}
+
 test "each line of a paste is answered" with scenarios {
   with_tool(() => {
     process = start_at_menu()
