@@ -309,6 +309,40 @@ test "Tab separates at the prompt" with scenarios {
   })
 }
 
+table Gap | text: Str {
+  space   | " "
+  tab     | "\t"
+  tabs    | "\t\t"
+  mixed   | " \t "
+  colon   | ":"
+}
+
+table Start | text: Str {
+  latitude  | ""
+  south     | "-"
+  grid      | "grid\t"
+  distance  | "\tdistance\t"
+}
+
+type Column = Int where 0 <= it <= 70
+type Columns = List<(Gap, Column)> where it.size <= 3
+
+test "a line that's typed or pasted gets the reply that it gets in a pipe" (
+  start: Start,
+  first: Column,
+  columns: Columns,
+  is_bracketed: Bool,
+) with scenarios {
+  line = "{start.text}{first}" + columns.map(((gap, column)) => "{gap.text}{column}").join("")
+  keys = if is_bracketed { "\u{1b}[200~{line}\u{1b}[201~" } else { line }
+  with_tool(() => {
+    piped = run_command("", input: line)
+    process = start_at_menu()
+    press(process, "\r", "WGS 84, order 4")
+    press(process, "{keys}\r", piped.stdout + piped.stderr.replace("meridian: line 1", "refused"))
+  })
+}
+
 test "each line of a paste is answered" with scenarios {
   with_tool(() => {
     process = start_at_menu()
