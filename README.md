@@ -6,7 +6,7 @@ error from cutting it off, and a bound on rounding. The true value is within the
 converts between latitude and northing on a map grid's central meridian.
 
 Build it with `stet build`, and run `tmp/main`. At a terminal it opens with a menu of ellipsoids,
-and Up and Down recall earlier lines.
+and Up and Down recall earlier lines. Tab separates as a space does.
 
     > ellipsoid grs80
     GRS 80, order 4: truncation ≤ 0.0000029 m everywhere

@@ -3,6 +3,7 @@ import io
 import screen_io
 import terminal
 import extra/prompt
+import extra/term_ui
 import ./ellipsoid { Preset }
 import ./session { Refusal, Session }
 
@@ -21,7 +22,11 @@ pub fn run() {
   choose_ellipsoid(edit calculator, edit input)
   io.print_error("Type a latitude, or help for the other commands.")
   loop {
-    typed = match terminal.prompt(screen => with screen_io.ScreenIo = screen { input.read() }) {
+    entered = terminal.prompt(screen => with screen_io.ScreenIo = screen {
+      input.read(complete: insert_space)
+    })
+
+    typed = match entered {
       :text(text) => text
       :interrupted => continue
       :eof => return
@@ -42,6 +47,12 @@ pub fn run() {
       }
     }
   }
+}
+
+// The editor takes Tab as a request to complete a word, and drops it if there's no completion. That
+// would join the numbers on each side of it, so the one completion is always a space.
+fn insert_space(before_cursor: Str) -> term_ui.Completions {
+  term_ui.Completions { start: before_cursor.size, candidates: [" "] }
 }
 
 // The menu's last row starts the command for an ellipsoid of the user's own, for them to finish.
