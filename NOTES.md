@@ -68,6 +68,9 @@
 - A grid's part can't be empty, so `grid 49,` is refused. A unit needs a space before it.
 - Lengths are shown to as many places as give the axis 15 digits. Bounds are rounded up to two.
 - Commands may be in either case, and a distance or a tolerance may be followed by ` m`.
+- A typed axis and flattening open the menu on `other`, even if they're a listed ellipsoid's.
+  Typing at the menu moves its mark, and erasing what was typed leaves it on the first row.
+- In a Ctrl-R search, Tab ends the search and puts its space at the cursor.
 - Esc or Ctrl-C at the menu keeps the current ellipsoid. History lasts for one run, and no file is
   read or written.
 - The exit code is 2 for an unknown argument or input that can't be read.

@@ -219,6 +219,8 @@ ellipsoids, grids, orders and latitudes, up to the ends of their ranges:
 - A printed `grid` line, typed back in, sets the same grid.
 - A scale with a decimal comma is refused or sets the grid that was meant, unless it's 1.1.
 - No run of commands crashes.
+- The menu searches names alone, and Enter alone there never changes the ellipsoid.
+- Columns that are typed or pasted at the prompt get the reply that they get in a pipe.
 
 The menu, the history and piped input are tested on a simulated machine, and test/run.sh takes the
 built program from pole to pole and back, with and without a grid. It also compares the replies to

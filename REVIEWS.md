@@ -1,4 +1,6 @@
 # Reviews
+Each review describes the program at its own commit. The owner has since settled all eight questions
+below, and README.md and NOTES.md give the rules as they now stand.
 
 ## 2027-01-07, at d9a196c
 **No bug found.**
