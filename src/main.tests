@@ -196,6 +196,16 @@ test "each ellipsoid is chosen by either name, and the terminal has shown its nu
   })
 }
 
+test "Enter alone at the menu keeps a listed ellipsoid's numbers as they were typed"
+    with scenarios {
+  with_tool(() => {
+    process = start_at_menu()
+    press(process, "\r", "WGS 84, order 4")
+    press(process, "ellipsoid 6378206.4 1/294.9786982139058\rellipsoid\r", "> other")
+    press(process, "\r\u{3}grid\r", "> grid\na = 6378206.4 m, f = 1/294.9786982139058, order 4")
+  })
+}
+
 test "the menu opens on the current ellipsoid, or on other if its numbers were typed"
     with scenarios {
   with_tool(() => {
@@ -229,7 +239,13 @@ test "Enter alone at the menu never changes the ellipsoid" (choices: Choices) wi
 
       // Ctrl-L clears the screen of earlier replies, and Ctrl-C drops any command that's begun.
       press(process, "{keys}\u{c}ellipsoid\r", "Ellipsoid\n")
-      press(process, "\r\u{3}45\r", "\"N on {name}\n")
+      process.type_text("\r\u{3}45\r")
+
+      // A long name wraps, so the screen's rows are joined.
+      expect becomes_true(
+        1s,
+        () => screen(process).replace("\n", "").contains("N on {name}  order"),
+      )
     }
   })
 }
