@@ -107,9 +107,9 @@ northings hold only on the central meridian.** A point east or west of it has a 
   `usft` (1200/3937 m), and is that of the false northing and of every northing.
 - Parts may be left off from the right, and default to 1, 0 and `m`. So `grid 60` measures plain
   arcs from 60°. The `grid` line in a reply can be typed back in to set the same grid.
-- **Commas always separate a grid's parts,** so a decimal needs a point. A false northing that starts
-  with a zero and another digit is refused, which catches the scale in `grid 53 30, 1,000035`. But
-  `1,1` is two parts: a scale of 1, and a false northing of 1 m.
+- **Commas always separate a grid's parts,** so a decimal needs a point. A false northing that
+  starts with a zero and another digit is refused, which catches the scale in
+  `grid 53 30, 1,000035`. But `1,1` is two parts: a scale of 1, and a false northing of 1 m.
 - The grid is kept when the ellipsoid, the order or the tolerance changes. A grid or an ellipsoid is
   refused if the false northing's size would be over twice the semi-major axis.
 - `northing N` may be followed by the grid's unit, but no other. One that's further past a pole than
@@ -132,8 +132,8 @@ The proofs are about how a line is read and answered. These gaps apply to all of
 **Latitudes**
 - A latitude is refused if its minutes or seconds are sixty or more, if its total is over ninety
   degrees, or if a fraction comes before a part that isn't zero, as in `45.5 30`. Otherwise it's
-  accepted, to the nearest 0.0000001". Splitting the text into those parts and a direction is only
-  tested.
+  accepted, to the nearest 0.0000001", apart from the rule below on packed degrees with a point.
+  Splitting the text into those parts and a direction is only tested.
 - A packed latitude is read just as its degrees, minutes and seconds are with spaces, or is refused
   for the same reason. That holds for any sign, hemisphere and number of decimal places.
 - While angles are packed, degrees with a point are refused if anything follows them but their mark,
