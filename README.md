@@ -50,7 +50,8 @@ and Up and Down recall earlier lines. Tab separates as a space does.
 The menu opens on the current ellipsoid, or on `other` if you typed its axis and flattening. Typing
 there keeps the rows whose names have those characters in order, and Enter chooses the marked row
 and shows its axis and flattening. Those numbers aren't searched, so to give your own, choose
-`other`.
+`other`. **Look at the row before you press Enter.** The characters needn't be side by side, so a
+name that isn't listed can still mark a row, as `etrs89` marks Everest.
 
 It also answers piped lines. A refused line is reported on standard error and the rest are still
 answered, but the exit code is then 1.
