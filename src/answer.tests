@@ -1,15 +1,12 @@
 // These read the printed figures, since they're what a user relies on.
 import ./ellipsoid { Preset }
 import ./grid as grids
+import ./printed { figure, found_degrees, found_latitude, total_bound, word_after }
 import ./samples { Layout, Place, Shape, meters_in, to_degrees, true_arc, true_offset }
 import ./series { Order }
 
-fn word(answer: Answer, line: Int, index: Int) -> Text {
-  answer.text.lines()[line].words().list()[index].trim_chars(ascii_set("(),\""))
-}
-
-fn number(answer: Answer, line: Int, index: Int) -> F64 {
-  word(answer, line, index).trim_suffix("°").to_float() else panic("expected a number")
+fn printed_arc(expansion: Series, place: Latitude) -> F64 {
+  figure(for_latitude(expansion, place).text, "arc ")
 }
 
 test "both answers, in full" {
@@ -34,9 +31,9 @@ test "an arc is within its bounds of the truth, however finely the latitude is t
 ) {
   expansion = Series.new(shape.ellipsoid(), order)
   typed = "{whole % 90}.{fraction.zero_pad(15)}"
-  answer = for_latitude(expansion, latitude.parse(typed))
+  text = for_latitude(expansion, latitude.parse(typed)).text
   exact = true_arc(expansion.ellipsoid, typed.to_float() else panic("expected a number"))
-  expect (number(answer, 0, 1) - exact).abs() <= number(answer, 1, 4) + number(answer, 1, 8)
+  expect (figure(text, "arc ") - exact).abs() <= total_bound(text).meters
 }
 
 test "a latitude is within its bounds of the truth" (
@@ -47,16 +44,16 @@ test "a latitude is within its bounds of the truth" (
 ) {
   expansion = Series.new(shape.ellipsoid(), order)
   degrees = min(to_degrees(place.latitude()) + to_degrees(1) * F64(part_of_step) / 256.0, 90.0)
-  answer = for_distance(expansion, true_arc(expansion.ellipsoid, degrees))
-  bound = (number(answer, 1, 4) + number(answer, 1, 9)) / 3600.0
-  expect (to_degrees(latitude.parse(word(answer, 0, 1))) - degrees).abs() <= bound
-  expect (number(answer, 0, 2) - degrees).abs() <= bound
+  text = for_distance(expansion, true_arc(expansion.ellipsoid, degrees)).text
+  bound = total_bound(text).own_unit / 3600.0
+  expect (to_degrees(found_latitude(text)) - degrees).abs() <= bound
+  expect (found_degrees(text) - degrees).abs() <= bound
 }
 
 test "a printed arc leads back to its latitude" (shape: Shape, order: Order, place: Place) {
   expansion = Series.new(shape.ellipsoid(), order)
-  arc = number(for_latitude(expansion, place.latitude()), 0, 1)
-  expect latitude.parse(word(for_distance(expansion, arc), 0, 1)) == place.latitude()
+  arc = printed_arc(expansion, place.latitude())
+  expect found_latitude(for_distance(expansion, arc).text) == place.latitude()
 }
 
 // The tests beside this one need half a step. This notices a loss of room before they would.
@@ -64,14 +61,13 @@ test "printing moves an arc by under a tenth of a step" (shape: Shape, order: Or
   expansion = Series.new(shape.ellipsoid(), order)
   from = min(place.latitude(), latitude.pole - 1)
   step = expansion.arc(from + 1) - expansion.arc(from)
-  expect (number(for_latitude(expansion, from), 0, 1) - expansion.arc(from)).abs() < step / 10.0
+  expect (printed_arc(expansion, from) - expansion.arc(from)).abs() < step / 10.0
 }
 
 test "printed arcs increase with every step" (shape: Shape, order: Order, place: Place) {
   expansion = Series.new(shape.ellipsoid(), order)
   from = min(place.latitude(), latitude.pole - 1)
-  expect number(for_latitude(expansion, from), 0, 1)
-    < number(for_latitude(expansion, from + 1), 0, 1)
+  expect printed_arc(expansion, from) < printed_arc(expansion, from + 1)
 }
 
 test "a length in meters is shown exactly" (length: F64) {
@@ -131,10 +127,11 @@ test "a bound in seconds covers its bound in meters, where a meter spans the mos
   sample = shape.ellipsoid()
   e2 = sample.flattening * (2.0 - sample.flattening)
   meters_per_second = sample.axis * (1.0 - e2) * (1.0 / 3600.0).to_radians()
-  answer = for_distance(Series.new(sample, order), true_arc(sample, to_degrees(place.latitude())))
-  for index in [4, 9] {
-    seconds = number(answer, 1, index + 1) / meters_per_second
-    expect seconds * (1.0 - 1e-14) <= number(answer, 1, index) <= seconds * 1.1 * (1.0 + 1e-14)
+  distance = true_arc(sample, to_degrees(place.latitude()))
+  text = for_distance(Series.new(sample, order), distance).text
+  for bound in [printed.truncation(text), printed.rounding(text)] {
+    seconds = bound.meters / meters_per_second
+    expect seconds * (1.0 - 1e-14) <= bound.own_unit <= seconds * 1.1 * (1.0 + 1e-14)
   }
 }
 
@@ -156,7 +153,7 @@ test "both answers on a grid, in full" {
 fn exactly(text: Str) -> exact.Number { exact.parse(text) else panic("expected a number") }
 
 fn printed_northing(expansion: Series, chosen: Grid, place: Latitude) -> exact.Number {
-  exactly(word(for_latitude_on_grid(expansion, chosen, place), 0, 1))
+  exactly(word_after(for_latitude_on_grid(expansion, chosen, place).text, "northing "))
 }
 
 // A latitude, as text and in degrees, that's up to half a step from the place. The halves come up
@@ -190,15 +187,14 @@ test "answers on a grid are within their bounds of the truth, for the numbers as
   truth = start + true_offset(sample, origin, scale, degrees) / meters_in(layout.unit)
 
   forward = for_latitude_on_grid(expansion, chosen, latitude.parse(latitude_text))
-  error = (number(forward, 0, 1) - truth).abs()
-  expect error <= number(forward, 2, 4) + number(forward, 2, if layout.unit == :m { 8 } else { 10 })
+  error = (figure(forward.text, "northing ") - truth).abs()
+  expect error <= total_bound(forward.text).own_unit
   expect error * meters_in(layout.unit) <= forward.bounds.truncation + forward.bounds.rounding
 
-  backward = for_northing(expansion, chosen, exactly("{truth}"))
-  for found in [to_degrees(latitude.parse(word(backward, 0, 1))), number(backward, 0, 2)] {
-    expect (found - degrees).abs() <= (number(backward, 2, 4) + number(backward, 2, 9)) / 3600.0
-    expect true_offset(sample, found, 1.0, degrees).abs()
-      <= number(backward, 2, 5) + number(backward, 2, 10)
+  backward = for_northing(expansion, chosen, exactly("{truth}")).text
+  for found in [to_degrees(found_latitude(backward)), found_degrees(backward)] {
+    expect (found - degrees).abs() <= total_bound(backward).own_unit / 3600.0
+    expect true_offset(sample, found, 1.0, degrees).abs() <= total_bound(backward).meters
   }
 }
 
@@ -222,8 +218,8 @@ test "printed northings increase with every step, and lead back to their latitud
     below = printed_northing(expansion, chosen, from)
     above = printed_northing(expansion, chosen, from + 1)
     expect below.units.compare(above.units) < 0
-    expect latitude.parse(word(for_northing(expansion, chosen, below), 0, 1)) == from
-    expect latitude.parse(word(for_northing(expansion, chosen, above), 0, 1)) == from + 1
+    expect found_latitude(for_northing(expansion, chosen, below).text) == from
+    expect found_latitude(for_northing(expansion, chosen, above).text) == from + 1
   }
 }
 
@@ -261,8 +257,9 @@ test "a northing's truncation bound has the scale, and a latitude's doesn't" (
   expect is_rounded_up(forward.bounds.truncation, plain * chosen.scale)
   expect is_rounded_up(backward.bounds.truncation, plain)
   if chosen.unit != :m {
-    expect is_rounded_up(number(forward, 2, 4), number(forward, 2, 6) / meters_in(chosen.unit))
-    expect is_rounded_up(number(forward, 2, 10), number(forward, 2, 12) / meters_in(chosen.unit))
+    for bound in [printed.truncation(forward.text), printed.rounding(forward.text)] {
+      expect is_rounded_up(bound.own_unit, bound.meters / meters_in(chosen.unit))
+    }
   }
 }
 

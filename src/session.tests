@@ -1,14 +1,15 @@
 import big
+import ./printed { figure, found_latitude, total_bound, word_after }
 import ./samples { Layout, Place, Shape, meters_in, to_degrees, true_arc, true_offset }
 
 // Runs the lines in a new session, and returns what the last one prints.
 fn after(lines: [Str]) -> Text {
-  var calculator = Session.new(), printed = ""
+  var calculator = Session.new(), last = ""
   for line in lines {
-    if calculator.run(line) is :text(text) { printed = text }
+    if calculator.run(line) is :text(text) { last = text }
   }
 
-  printed
+  last
 }
 
 fn refusal(line: Str) -> Text {
@@ -171,15 +172,14 @@ test "an ellipsoid is refused while the false northing would be over twice its a
 
 // The answer's northing is within the bounds that it shows of the true one, in the grid's unit.
 fn is_northing(text: Str, truth: F64, unit: Str) -> Bool {
-  (figure(text, "northing ") - truth).abs()
-      <= figure(text, "truncation ≤ ") + figure(text, "rounding ≤ ")
+  (figure(text, "northing ") - truth).abs() <= total_bound(text).own_unit
     and text.words().get(2) == unit
 }
 
 // The same for a latitude, in seconds of arc.
 fn is_latitude(text: Str, truth: Str) -> Bool {
-  steps = latitude.parse(text.words().list()[1]) - latitude.parse(truth)
-  F64(steps.abs()) / 1e7 <= figure(text, "truncation ≤ ") + figure(text, "rounding ≤ ")
+  steps = found_latitude(text) - latitude.parse(truth)
+  F64(steps.abs()) / 1e7 <= total_bound(text).own_unit
 }
 
 fn Session.type_back(edit self, forward: Str) -> Text { @ask(forward.cut_text(" at ").0) }
@@ -374,27 +374,15 @@ fn Session.ask(edit self, line: Str) -> Text {
   text
 }
 
-// Returns the number that follows the first `label` in the text.
-fn figure(text: Str, label: Str) -> F64 {
-  rest = text.cut_text(label).1 else panic("expected {label}")
-  rest.words().first()?.trim_chars(ascii_set("\")")).to_float() else panic("expected a number")
-}
-
-// Returns the truncation and rounding bounds, in meters, that any kind of answer shows.
+// The truncation and rounding bounds that an answer shows, in meters.
 fn shown_bounds(text: Str) -> (F64, F64) {
-  bounds = text.cut_text("\n  order ").1 else panic("expected bounds")
-  if not bounds.contains(" m)") {
-    return (figure(text, "truncation ≤ "), figure(text, "rounding ≤ "))
-  }
-
-  (truncation, some(rounding)) = bounds.cut_text("rounding") else panic("expected bounds")
-  (figure(truncation, "("), figure(rounding, "("))
+  (printed.truncation(text).meters, printed.rounding(text).meters)
 }
 
 // Reads a length back from how it prints, such as 0.0012 or 4.2e-132, in units of 1e-400.
 fn exactly(length: F64) -> big.Integer {
-  printed = "{length}"
-  (mantissa, exponent) = printed.cut('e')
+  shown = "{length}"
+  (mantissa, exponent) = shown.cut('e')
   (whole, places) = mantissa.cut('.')
   power = (exponent else "0").to_int() else panic("expected an exponent")
   zeros = "0".repeat(400 + power - (places else "").size)
@@ -418,10 +406,9 @@ test "what's printed can be typed back in" (
   _ = calculator.ask("ellipsoid {sample.axis} {sample.flattening}")
   _ = calculator.ask("order {order}")
   forward = calculator.ask(latitude.format(place.latitude()))
-  backward = calculator.ask("distance {forward.words().list()[1]}")
-  for printed in backward.words().list()[1..3] {
-    expect calculator.ask(printed.trim_chars(ascii_set("()"))) == forward
-  }
+  backward = calculator.ask("distance {word_after(forward, "arc ")}")
+  expect calculator.ask(word_after(backward, "latitude ")) == forward
+  expect calculator.ask(word_after(backward, "(")) == forward
 }
 
 test "the verdict changes exactly at the bounds that are shown" {
@@ -502,12 +489,12 @@ test "after any settings, answers are within their bounds, and within a toleranc
     distance = true_arc(shape, to_degrees(place.latitude()))
     forward = calculator.ask(latitude.format(place.latitude()))
     backward = calculator.ask("distance {distance}")
-    found = latitude.parse(backward.words().list()[1])
-    for (text, printed) in [
+    found = found_latitude(backward)
+    for (text, length) in [
       (forward, figure(forward, "arc ")),
       (backward, true_arc(shape, to_degrees(found))),
     ] {
-      error = (printed - distance).abs()
+      error = (length - distance).abs()
       (truncation, rounding) = shown_bounds(text)
       expect text.contains("\n  order {order}, ")
       expect error <= truncation + rounding
@@ -596,7 +583,7 @@ fn Session.ask_each_way(
     @ask("northing {truth}"),
     @ask("distance {true_arc(shape, degrees)}"),
   ] {
-    found = latitude.parse(backward.words().list()[1])
+    found = found_latitude(backward)
     answers.push((backward, true_offset(shape, to_degrees(found), 1.0, degrees).abs()))
   }
 
