@@ -2,7 +2,9 @@
 import ./ellipsoid { Preset }
 import ./grid as grids
 import ./printed { figure, found_degrees, found_latitude, total_bound, word_after }
-import ./samples { Layout, Place, Shape, meters_in, to_degrees, true_arc, true_offset }
+import ./samples {
+  Layout, Place, Shape, exact_number, meters_in, to_degrees, true_arc, true_offset,
+}
 import ./series { Order }
 
 fn printed_arc(expansion: Series, place: Latitude) -> F64 {
@@ -143,17 +145,15 @@ test "both answers on a grid, in full" {
       grid 36°40'00.0000000"N, 0.999975, 0 usft
       order 4, truncation ≤ 6e-7 usft (1.8e-7 m), rounding ≤ 0.000016 usft (0.0000047 m)
     """
-  expect for_northing(clarke, illinois, exactly("1e6")).text == """
+  expect for_northing(clarke, illinois, exact_number("1e6")).text == """
     latitude 39°24'46.1267501"N (39.41281298614°) at northing 1000000 usft on Clarke 1866
       grid 36°40'00.0000000"N, 0.999975, 0 usft
       order 4, truncation ≤ 3e-9" (9.1e-8 m), rounding ≤ 1.6e-7" (0.0000047 m)
     """
 }
 
-fn exactly(text: Str) -> exact.Number { exact.parse(text) else panic("expected a number") }
-
 fn printed_northing(expansion: Series, chosen: Grid, place: Latitude) -> exact.Number {
-  exactly(word_after(for_latitude_on_grid(expansion, chosen, place).text, "northing "))
+  exact_number(word_after(for_latitude_on_grid(expansion, chosen, place).text, "northing "))
 }
 
 // A latitude, as text and in degrees, that's up to half a step from the place. The halves come up
@@ -191,7 +191,7 @@ test "answers on a grid are within their bounds of the truth, for the numbers as
   expect error <= total_bound(forward.text).own_unit
   expect error * meters_in(layout.unit) <= forward.bounds.truncation + forward.bounds.rounding
 
-  backward = for_northing(expansion, chosen, exactly("{truth}")).text
+  backward = for_northing(expansion, chosen, exact_number("{truth}")).text
   for found in [to_degrees(found_latitude(backward)), found_degrees(backward)] {
     expect (found - degrees).abs() <= total_bound(backward).own_unit / 3600.0
     expect true_offset(sample, found, 1.0, degrees).abs() <= total_bound(backward).meters

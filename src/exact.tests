@@ -1,10 +1,11 @@
-fn typed(text: Str) -> Number { parse(text) else panic("expected a number") }
+import ./samples { exact_number }
 
 test "each way to write a number" {
-  expect "{typed(each("-1250.5", "-001250.500", "-1.2505e3", "-125050E-2"))}" == "-1250.5"
-  expect "{typed(each("500000", "+5e5", "500000.", ".5e6"))}" == "500000"
-  expect typed(each("0", "-0", "-0.0e7", "0e99999999999999999999", "-1e-99999999999999999999"))
-    == zero()
+  expect "{exact_number(each("-1250.5", "-001250.500", "-1.2505e3", "-125050E-2"))}" == "-1250.5"
+  expect "{exact_number(each("500000", "+5e5", "500000.", ".5e6"))}" == "500000"
+  expect exact_number(
+    each("0", "-0", "-0.0e7", "0e99999999999999999999", "-1e-99999999999999999999")
+  ) == zero()
 }
 
 expect parse(each("", "-", ".", "nan", "inf", "1e999", "1,000", "5m", " 5")) is none
@@ -15,26 +16,26 @@ test "it reads just what to_float does" (text: Text) {
 
 test "forty places are kept, and any number of others are dropped" {
   forty = "1234567890123456789012345678901234567891"
-  expect "{typed("-7.{forty}{"9".repeat(each(0, 1, 10_000))}")}" == "-7.{forty}"
-  expect "{typed("1e-40")}" == "0.{"0".repeat(39)}1"
-  expect typed("9e-41") == zero()
+  expect "{exact_number("-7.{forty}{"9".repeat(each(0, 1, 10_000))}")}" == "-7.{forty}"
+  expect "{exact_number("1e-40")}" == "0.{"0".repeat(39)}1"
+  expect exact_number("9e-41") == zero()
 }
 
 test "it's rounded once, half away from zero, and never to minus zero" {
-  expect typed("41234567.123456784").to_fixed(8) == "41234567.12345678"
-  expect typed("0.000000005").to_fixed(8) == "0.00000001"
-  expect typed("-0.000000005").to_fixed(8) == "-0.00000001"
-  expect typed("-0.000000004{"9".repeat(50)}").to_fixed(8) == "0.00000000"
-  expect typed("-99.5").to_fixed(0) == "-100"
+  expect exact_number("41234567.123456784").to_fixed(8) == "41234567.12345678"
+  expect exact_number("0.000000005").to_fixed(8) == "0.00000001"
+  expect exact_number("-0.000000005").to_fixed(8) == "-0.00000001"
+  expect exact_number("-0.000000004{"9".repeat(50)}").to_fixed(8) == "0.00000000"
+  expect exact_number("-99.5").to_fixed(0) == "-100"
 }
 
 test "sums keep digits that an F64 would lose" {
-  expect "{typed("1e15").add(from_float(0.1)).sub(typed("1e-20"))}"
+  expect "{exact_number("1e15").add(from_float(0.1)).sub(exact_number("1e-20"))}"
     == "1000000000000000.09999999999999999999"
 }
 
 test "what's shown reads back as the same number" (digits: Int, exponent: i8) {
-  number = typed("{digits}e{exponent}")
+  number = exact_number("{digits}e{exponent}")
   expect parse("{number}") == number
 }
 
@@ -43,4 +44,4 @@ test "a float comes back unchanged, if its digits are kept" (digits: Int, expone
   expect from_float(value).to_float() == value
 }
 
-expect typed("1.7e308").add(typed("1.7e308")).to_float() is none
+expect exact_number("1.7e308").add(exact_number("1.7e308")).to_float() is none

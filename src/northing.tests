@@ -1,16 +1,14 @@
 import ./ellipsoid { Preset }
 import ./grid as grids
-import ./samples { Layout, Place, Shape, meters_in, to_degrees, true_offset }
+import ./samples { Layout, Place, Shape, exact_number, meters_in, to_degrees, true_offset }
 import ./series { Order }
-
-fn typed(text: Str) -> exact.Number { exact.parse(text) else panic("expected a number") }
 
 test "a northing matches one that was integrated to 40 digits" {
   airy = Series.new(Preset.airy.ellipsoid(), 8)
   national = grids.parse("49 n, 0.9996012717, -100000 m")
   place = latitude.parse("52 39 27.2531")
   expect at(airy, national, place).to_fixed(7) == "306688.2959505"
-  expect latitude_at(airy, national, typed("306688.29595054")) == place
+  expect latitude_at(airy, national, exact_number("306688.29595054")) == place
 }
 
 test "the origin's northing is the false northing" (shape: Shape, order: Order, layout: Layout) {
@@ -58,6 +56,6 @@ fn from_meters(chosen: Grid, offset: F64) -> exact.Number {
 
 test "a northing that's too far for an F64 is refused" {
   earth = Series.new(Preset.wgs84.ellipsoid(), 4)
-  far = typed(each("1.7e308", "-1.7e308"))
+  far = exact_number(each("1.7e308", "-1.7e308"))
   expect latitude_at(earth, grids.parse("0, 0.9"), each(far, far.add(far))) fails BeyondPole { .. }
 }

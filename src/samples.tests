@@ -1,5 +1,6 @@
-// Inputs that the generated tests share, and a plain model of the arc.
+// Inputs that the tests share, and a plain model of the arc.
 import ./ellipsoid { Ellipsoid }
+import ./exact
 import ./grid { Grid, Unit }
 import ./latitude { Latitude }
 
@@ -69,6 +70,8 @@ pub fn Layout.typed(self, shape: Ellipsoid) -> Text {
 pub fn Layout.grid(self, shape: Ellipsoid) -> Grid {
   grid.parse(@typed(shape)) catch _ { panic("a sample is invalid") }
 }
+
+pub fn exact_number(text: Str) -> exact.Number { exact.parse(text) else panic("expected a number") }
 
 // Integrates the textbook radius of curvature, a (1 - e²) / (1 - e² sin² φ)^(3/2), by five-point
 // Gauss quadrature. It shares nothing with the series, and is good to a few parts in 1e15.

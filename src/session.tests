@@ -380,7 +380,7 @@ fn shown_bounds(text: Str) -> (F64, F64) {
 }
 
 // Reads a length back from how it prints, such as 0.0012 or 4.2e-132, in units of 1e-400.
-fn exactly(length: F64) -> big.Integer {
+fn printed_units(length: F64) -> big.Integer {
   shown = "{length}"
   (mantissa, exponent) = shown.cut('e')
   (whole, places) = mantissa.cut('.')
@@ -389,7 +389,9 @@ fn exactly(length: F64) -> big.Integer {
   big.Integer.parse_decimal("{whole}{places else ""}{zeros}") else panic("expected digits")
 }
 
-fn sum_by_hand(first: F64, second: F64) -> big.Integer { exactly(first).add(exactly(second)) }
+fn sum_by_hand(first: F64, second: F64) -> big.Integer {
+  printed_units(first).add(printed_units(second))
+}
 
 fn says_met(text: Str) -> Bool { text.contains("\n  meets the tolerance") }
 
@@ -444,7 +446,7 @@ test "a tolerance near the sum of the bounds is met just when they add up to no 
     for offset in 0..5 {
       limit = F64.from_bits((truncation + rounding).bits() - 2 + u64(offset))
       expect says_met(after([settings, "order {order}", "tolerance {limit}", query]))
-        == (sum_by_hand(truncation, rounding).compare(exactly(limit)) <= 0)
+        == (sum_by_hand(truncation, rounding).compare(printed_units(limit)) <= 0)
     }
   }
 }
@@ -501,7 +503,7 @@ test "after any settings, answers are within their bounds, and within a toleranc
       expect truncation <= figure(summary, "truncation ≤ ")
       expect says_met(text)
         == (limit is some(meters)
-          and sum_by_hand(truncation, rounding).compare(exactly(meters)) <= 0)
+          and sum_by_hand(truncation, rounding).compare(printed_units(meters)) <= 0)
       if says_met(summary) { expect says_met(text) }
       if says_met(text) { expect error <= figure(text, "tolerance of ") }
     }
@@ -554,7 +556,7 @@ test "after any settings on a grid, answers are within their bounds, and the bou
         expect error <= truncation + rounding
         expect says_met(text)
           == (limit is some(meters)
-            and sum_by_hand(truncation, rounding).compare(exactly(meters)) <= 0)
+            and sum_by_hand(truncation, rounding).compare(printed_units(meters)) <= 0)
         if says_met(summary) { expect says_met(text) }
         if text.contains("doesn't meet") { expect summary.contains("doesn't meet") }
       }
