@@ -2,33 +2,50 @@ import big
 import ./printed { figure, found_latitude, total_bound, word_after }
 import ./samples { Layout, Place, Shape, meters_in, to_degrees, true_arc, true_offset }
 
-// Runs the lines in a new session, and returns what the last one prints.
-fn after(lines: [Str]) -> Text {
-  var calculator = Session.new(), last = ""
-  for line in lines {
-    if calculator.run(line) is :text(text) { last = text }
-  }
-
-  last
+// A new session that has accepted these lines.
+fn after(lines: [Str]) -> Session {
+  var calculator = Session.new()
+  for line in lines { _ = calculator.ask(line) }
+  calculator
 }
 
-fn refusal(line: Str) -> Text {
-  _ = after([line]) catch refused { return refused.message }
+// Runs a line that has to be accepted, and returns the reply.
+fn Session.ask(edit self, line: Str) -> Text {
+  :text(text) = @run(line) else panic("expected text")
+  text
+}
+
+// Runs a line that has to be refused, and returns the reason.
+fn Session.refusal(edit self, line: Str) -> Text {
+  _ = @run(line) catch refused { return refused.message }
   panic("the line was accepted")
 }
 
-expect after(["help"]).lines().all(line => line.char_count() <= 80)
-expect after(["help"]).contains("only on the central meridian")
-expect after(["help"]).contains("\nangles {each("packed", "decimal")} ")
-expect after(["order 3"]) == "WGS 84, order 3: truncation ≤ 0.0012 m everywhere"
-expect after(["order 3", "  Ellipsoid  GRS80 "]).starts_with("GRS 80, order 3:")
-expect after(["ellipsoid 1000 1/4", "order 9"]).starts_with("a = 1000 m, f = 1/4, order 9:")
+// Asks for the latitude at the northing that an answer gave.
+fn Session.type_back(edit self, forward: Str) -> Text { @ask(forward.cut_text(" at ").0) }
+
+// The truncation and rounding bounds that an answer shows, in meters.
+fn shown_bounds(text: Str) -> (F64, F64) {
+  (printed.truncation(text).meters, printed.rounding(text).meters)
+}
+
+fn says_met(text: Str) -> Bool { text.contains("\n  meets the tolerance") }
+
+expect Session.new().ask("help").lines().all(line => line.char_count() <= 80)
+expect Session.new().ask("help").contains("only on the central meridian")
+expect Session.new().ask("help").contains("\nangles {each("packed", "decimal")} ")
+expect Session.new().ask("order 3") == "WGS 84, order 3: truncation ≤ 0.0012 m everywhere"
+expect after(["order 3"]).ask("  Ellipsoid  GRS80 ").starts_with("GRS 80, order 3:")
+expect after(["ellipsoid 1000 1/4"]).ask("order 9").starts_with("a = 1000 m, f = 1/4, order 9:")
 
 test "queries use the ellipsoid and the order that were set" {
-  expect after(["ellipsoid 1e6 0.49", "order 50", "30 0 0 S"]).starts_with(
-    "arc -151449.83202317 m at 30°00'00.0000000\"S on a = 1e6 m, f = 0.49\n  order 50,"
-  )
-  expect after(["ellipsoid 1e6 0.49", "order 50", "distance 151449.832023167 m"])
+  expect after(["ellipsoid 1e6 0.49", "order 50"])
+    .ask("30 0 0 S")
+    .starts_with(
+      "arc -151449.83202317 m at 30°00'00.0000000\"S on a = 1e6 m, f = 0.49\n  order 50,"
+    )
+  expect after(["ellipsoid 1e6 0.49", "order 50"])
+    .ask("distance 151449.832023167 m")
     .starts_with("latitude 30°00'00.0000000\"N (30.00000000000°) at 151449.832023167 m on a = 1e6")
 }
 
@@ -40,93 +57,109 @@ test "each way to get help, or to stop" {
 
 test "a line is read to its end, however long" {
   zeros = "0".repeat(5000)
-  expect after(["{zeros}45"]) == after(["45"])
-  expect refusal("90.{zeros}1") == "a latitude must be within 90 degrees of the equator"
+  expect Session.new().ask("{zeros}45") == Session.new().ask("45")
+  expect Session.new().refusal("90.{zeros}1")
+    == "a latitude must be within 90 degrees of the equator"
 }
 
 test "every preset can be chosen by the name in its row" {
   index = each(0..Preset.all.size)
   name = preset_rows()[index].cut(' ').0
-  expect after(["ellipsoid {name}"]).starts_with(Preset.all[index].title)
+  expect Session.new().ask("ellipsoid {name}").starts_with(Preset.all[index].title)
 }
 
 test "each refusal says what's wrong" {
-  expect refusal("45 60") == "minutes must be below 60"
-  expect refusal(each("order 1", "order 51", "order 4.5"))
+  expect Session.new().refusal("45 60") == "minutes must be below 60"
+  expect Session.new().refusal(each("order 1", "order 51", "order 4.5"))
     == "the order must be a whole number from 2 to 50"
-  expect refusal("ellipsoid 6378137 0.5").starts_with("the flattening must be strictly between")
-  expect refusal("ellipsoid 6378137").starts_with("expected an ellipsoid's short name")
-  expect refusal(each("distance nan", "distance 5km")).starts_with("expected a distance in meters")
-  expect refusal("distance -10001966")
+  expect Session.new()
+    .refusal("ellipsoid 6378137 0.5")
+    .starts_with("the flattening must be strictly between")
+  expect Session.new()
+    .refusal("ellipsoid 6378137")
+    .starts_with("expected an ellipsoid's short name")
+  expect Session.new()
+    .refusal(each("distance nan", "distance 5km"))
+    .starts_with("expected a distance in meters")
+  expect Session.new().refusal("distance -10001966")
     == "that's beyond the pole, which is 10001965.72931273 m from the equator"
-  expect refusal(each("distance 5 km", "tolerance 1 mm", "order", "north")).ends_with("try help")
+  expect Session.new()
+    .refusal(each("distance 5 km", "tolerance 1 mm", "order", "north"))
+    .ends_with("try help")
 }
 
 test "an answer says how it compares with the tolerance" {
   query = each("60", "distance 7000000")
-  expect after(["tolerance 0.001 m", query]).ends_with("\n  meets the tolerance of 0.001 m")
-  expect after(["tolerance 0.001", "order 2", query])
+  expect after(["tolerance 0.001 m"]).ask(query).ends_with("\n  meets the tolerance of 0.001 m")
+  expect after(["tolerance 0.001", "order 2"])
+    .ask(query)
     .ends_with("\n  doesn't meet the tolerance of 0.001 m; try raise")
-  expect after(["tolerance 1e-9", "raise", query])
+  expect after(["tolerance 1e-9", "raise"])
+    .ask(query)
     .ends_with("\n  truncation meets the tolerance of 1e-9 m, but rounding may exceed it")
 }
 
 test "a tolerance that's exactly the sum of the bounds is met" {
-  expect after(["order 3", "tolerance 0.0000432", "3"]).ends_with(
-    "truncation ≤ 0.00004 m, rounding ≤ 0.0000032 m\n  meets the tolerance of 0.0000432 m"
-  )
+  expect after(["order 3", "tolerance 0.0000432"])
+    .ask("3")
+    .ends_with(
+      "truncation ≤ 0.00004 m, rounding ≤ 0.0000032 m\n  meets the tolerance of 0.0000432 m"
+    )
 }
 
 test "a tolerance that rounding uses up isn't met, however small truncation is" {
-  expect after(["order 50", "tolerance 0.0000032", "45"]).ends_with(
-    "rounding ≤ 0.0000032 m\n  truncation meets the tolerance of 0.0000032 m, but rounding may exceed it"
-  )
+  expect after(["order 50", "tolerance 0.0000032"])
+    .ask("45")
+    .ends_with(
+      "rounding ≤ 0.0000032 m\n  truncation meets the tolerance of 0.0000032 m, but rounding may exceed it"
+    )
 }
 
 test "raise goes as far as it must, and never lowers the order" {
-  expect after(["order 2", "tolerance 0.001", "raise"])
+  expect after(["order 2", "tolerance 0.001"]).ask("raise")
     == "WGS 84, order 4: truncation ≤ 0.0000029 m everywhere\n  meets the tolerance of 0.001 m"
-  expect after(["order 9", "tolerance 0.001", "raise"]).starts_with("WGS 84, order 9:")
+  expect after(["order 9", "tolerance 0.001"]).ask("raise").starts_with("WGS 84, order 9:")
 }
 
 test "a new ellipsoid is judged against the tolerance" {
-  expect after(["tolerance 0.001", "ellipsoid 6378137 0.3"]).ends_with("try raise")
+  expect after(["tolerance 0.001"]).ask("ellipsoid 6378137 0.3").ends_with("try raise")
 }
 
 test "raise needs a tolerance that some order meets" {
-  expect refusal("raise").starts_with("set a tolerance first")
-  expect refusal(each("tolerance 0", "tolerance -1", "tolerance nan", "tolerance 1mm"))
+  expect Session.new().refusal("raise").starts_with("set a tolerance first")
+  expect Session.new()
+      .refusal(each("tolerance 0", "tolerance -1", "tolerance nan", "tolerance 1mm"))
     == "a tolerance must be a positive number of meters"
-  _ = after(["tolerance 1e-300", "raise"]) catch refused {
-    expect refused.message.starts_with("no order meets that tolerance; the highest, 50,")
-    expect figure(refused.message, "bound of ") == figure(after(["order 50"]), "truncation ≤ ")
-    return
-  }
-
-  panic("the tolerance was met")
+  message = after(["tolerance 1e-300"]).refusal("raise")
+  expect message.starts_with("no order meets that tolerance; the highest, 50,")
+  expect figure(message, "bound of ") == figure(Session.new().ask("order 50"), "truncation ≤ ")
 }
 
 test "each reply to a setting has the grid second, and keeps it" {
   setting = each("grid", "order 3", "ellipsoid airy", "ellipsoid 1e5 0.1", "tolerance 1", "raise")
-  reply = after(["tolerance 1e5", "GRID 49n,0.9996012717 , -1e5  USFT", setting])
+  reply = after(["tolerance 1e5", "GRID 49n,0.9996012717 , -1e5  USFT"]).ask(setting)
   lines = reply.lines()
   expect lines.size == 3 and lines[0].ends_with(" m everywhere")
   expect lines[1] == "  grid 49°00'00.0000000\"N, 0.9996012717, -100000 usft"
 }
 
-expect after(["order 3", "grid"]) == after(["order 3"])
-expect after(["order 3", each("grid 49", "help"), "Grid Off"]) == after(["order 3"])
-expect after(["grid 49, 1.1, 5 ft", "grid 60"]) == after(["grid 60, 1, 0 m"])
+expect after(["order 3"]).ask("grid") == Session.new().ask("order 3")
+expect after(["order 3", each("grid 49", "help")]).ask("Grid Off") == Session.new().ask("order 3")
+expect after(["grid 49, 1.1, 5 ft"]).ask("grid 60") == Session.new().ask("grid 60, 1, 0 m")
 
 test "a grid's refusal says what's wrong" {
-  expect refusal("grid 49 60") == "in the grid's origin, minutes must be below 60"
-  expect refusal("grid 49, 9996") == "a grid's scale must be a number from 0.9 to 1.1"
-  expect refusal("grid 0, 1, -12756275").starts_with("a false northing's size can't be over twice")
-  expect refusal(each("grid off, 1", "grid on")).starts_with("in the grid's origin, expected")
+  expect Session.new().refusal("grid 49 60") == "in the grid's origin, minutes must be below 60"
+  expect Session.new().refusal("grid 49, 9996") == "a grid's scale must be a number from 0.9 to 1.1"
+  expect Session.new()
+    .refusal("grid 0, 1, -12756275")
+    .starts_with("a false northing's size can't be over twice")
+  expect Session.new()
+    .refusal(each("grid off, 1", "grid on"))
+    .starts_with("in the grid's origin, expected")
 }
 
 test "a decimal comma in a scale is refused, and the grid stays" {
-  var calculator = session_after(["ellipsoid airy", "grid 53 30, 1.000035"])
+  var calculator = after(["ellipsoid airy", "grid 53 30, 1.000035"])
   line = each("grid 53 30, 1,000035", "grid 53 30,1,05", "grid 53 30, 1, -035 ft")
   expect calculator.refusal(line).contains("a decimal needs a point")
   expect calculator.ask("54").lines()[0]
@@ -136,11 +169,12 @@ test "a decimal comma in a scale is refused, and the grid stays" {
 test "a false northing may be zero, or have a zero before its point" {
   (parts, meters) =
     each((",1,35", "35"), (", 1, 0", "0"), (", 1, 0.5", "0.5"), (", 1, -0.05", "-0.05"))
-  expect after(["grid 53 30{parts}"]).lines()[1] == "  grid 53°30'00.0000000\"N, 1, {meters} m"
+  expect Session.new().ask("grid 53 30{parts}").lines()[1]
+    == "  grid 53°30'00.0000000\"N, 1, {meters} m"
 }
 
 test "a grid's bound everywhere is at the further pole, and raise goes by it" {
-  var calculator = session_after(["order 2", "tolerance 0.0015"])
+  var calculator = after(["order 2", "tolerance 0.0015"])
   expect calculator.ask("raise").starts_with("WGS 84, order 3:")
   expect calculator.ask("grid 49") == """
     WGS 84, order 3: truncation ≤ 0.0019 m everywhere
@@ -153,17 +187,18 @@ test "a grid's bound everywhere is at the further pole, and raise goes by it" {
 
 test "a scale over 1 raises the bound everywhere, and one under 1 doesn't lower it" {
   (scale, bound) = each(("0.9", 0.95), ("1", 0.95), ("1.1", 1.1))
-  expect figure(after(["order 2", "grid {each("90", "-90")}, {scale}"]), "truncation ≤ ") == bound
+  expect figure(after(["order 2"]).ask("grid {each("90", "-90")}, {scale}"), "truncation ≤ ")
+    == bound
 }
 
 test "a raise that's refused gives the grid's best bound" {
-  var calculator = session_after(["grid 90", "tolerance 1e-300"])
-  best = figure(after(["grid 90", "order 50"]), "truncation ≤ ")
+  var calculator = after(["grid 90", "tolerance 1e-300"])
+  best = figure(after(["grid 90"]).ask("order 50"), "truncation ≤ ")
   expect calculator.refusal("raise").ends_with("has a bound of {best} m")
 }
 
 test "an ellipsoid is refused while the false northing would be over twice its axis" {
-  var calculator = session_after(["grid 0, 1.1, -12756274", "grid 0, 0.9, 26246666.667 usft"])
+  var calculator = after(["grid 0, 1.1, -12756274", "grid 0, 0.9, 26246666.667 usft"])
   expect calculator.refusal("ellipsoid 3396190 1/169.894").ends_with("try grid off")
   expect calculator.ask("grid").starts_with("WGS 84, ")
   _ = calculator.ask("grid off")
@@ -182,10 +217,8 @@ fn is_latitude(text: Str, truth: Str) -> Bool {
   F64(steps.abs()) / 1e7 <= total_bound(text).own_unit
 }
 
-fn Session.type_back(edit self, forward: Str) -> Text { @ask(forward.cut_text(" at ").0) }
-
 test "the British national grid" {
-  var calculator = session_after(["ellipsoid airy", "grid 49 N, 0.9996012717, -100000 m"])
+  var calculator = after(["ellipsoid airy", "grid 49 N, 0.9996012717, -100000 m"])
   forward = calculator.ask("52 39 27.2531 N")
   expect is_northing(forward, 306688.29595054, "m")
   expect forward.lines()[1] == "  grid 49°00'00.0000000\"N, 0.9996012717, -100000 m"
@@ -197,16 +230,16 @@ test "the British national grid" {
 }
 
 test "a southern UTM zone, where a distance is still from the equator" {
-  var calculator = session_after(["grid 0, 0.9996, 10000000"])
+  var calculator = after(["grid 0, 0.9996, 10000000"])
   expect is_northing(calculator.ask("33 51 35.9 S"), 6253369.84784325, "m")
   expect is_latitude(calculator.ask("northing 6000000 m"), "36 08 40.9851557 S")
   expect calculator.refusal("northing 0")
     == "that's beyond the pole; this grid's northings run from 2035.05697900 m to 19997964.94302100 m"
-  expect calculator.ask("distance 5000000") == after(["distance 5000000"])
+  expect calculator.ask("distance 5000000") == Session.new().ask("distance 5000000")
 }
 
 test "a state plane zone, in either foot" {
-  var calculator = session_after(["ellipsoid clarke1866", "grid 36 40 N, 0.999975, 0 usft"])
+  var calculator = after(["ellipsoid clarke1866", "grid 36 40 N, 0.999975, 0 usft"])
   expect is_northing(calculator.ask("41 52 55"), 1899534.21571521, "usft")
   query = each("northing 1000000", "northing 1000000 usft", "Northing 1e6 USFT")
   expect is_latitude(calculator.ask(query), "39 24 46.1267501 N")
@@ -217,7 +250,7 @@ test "a state plane zone, in either foot" {
 }
 
 test "a short line has small bounds, even at order 2" {
-  var calculator = session_after(["order 2", "tolerance 0.001", "grid 60"])
+  var calculator = after(["order 2", "tolerance 0.001", "grid 60"])
   for (query, truth) in [("60 0 30", 928.43631890), ("59 59 30", -928.43513867)] {
     text = calculator.ask(query)
     expect is_northing(text, truth, "m")
@@ -233,7 +266,7 @@ test "a short line has small bounds, even at order 2" {
 }
 
 test "at a low order, both the printed poles and the true ones are accepted" {
-  var calculator = session_after(["order 2", "grid 49"])
+  var calculator = after(["order 2", "grid 49"])
   south = calculator.ask("90 S")
   expect (figure(south, "northing ") + 15431593.425).abs() < 0.001
   expect calculator.type_back(south).starts_with("latitude 90°00'00.0000000\"S ")
@@ -246,8 +279,8 @@ test "at a low order, both the printed poles and the true ones are accepted" {
 }
 
 test "a northing needs a grid and a number" {
-  expect refusal("northing 5").starts_with("set a grid first")
-  var calculator = session_after(["grid 49"])
+  expect Session.new().refusal("northing 5").starts_with("set a grid first")
+  var calculator = after(["grid 49"])
   expect calculator.refusal("northing {each("5m", "nan", "1e999", "500,000")}")
     .starts_with("expected a northing")
   expect calculator.refusal(each("northing", "northing 5 m m")).ends_with("try help")
@@ -255,10 +288,12 @@ test "a northing needs a grid and a number" {
 
 test "in feet, a tolerance is judged by the meters that are shown" {
   settings = "grid 49, 1, 0 ft"
-  expect after([settings, "tolerance 0.0000047", "49"]).ends_with(
-    "truncation ≤ 0 ft (0 m), rounding ≤ 0.000016 ft (0.0000047 m)\n  meets the tolerance of 0.0000047 m"
-  )
-  expect after([settings, "tolerance 0.00000469", "49"]).ends_with("but rounding may exceed it")
+  expect after([settings, "tolerance 0.0000047"])
+    .ask("49")
+    .ends_with(
+      "truncation ≤ 0 ft (0 m), rounding ≤ 0.000016 ft (0.0000047 m)\n  meets the tolerance of 0.0000047 m"
+    )
+  expect after([settings, "tolerance 0.00000469"]).ask("49").ends_with("but rounding may exceed it")
 }
 
 test "one number is packed just while angles are" {
@@ -289,14 +324,14 @@ test "an answer shows how its latitude was read, and has no angles line" {
     ("12 45.30155", "12°45'18.0930000\"N"),
   )
   settings = each("grid off", "grid 49 30", "tolerance 0.001")
-  text = after([settings, "angles packed", typed])
-  expect text.contains(" at {place} on ") and text == after([settings, place])
+  text = after([settings, "angles packed"]).ask(typed)
+  expect text.contains(" at {place} on ") and text == after([settings]).ask(place)
 }
 
 test "while angles are decimal, degrees with a point may be followed by other parts" {
   (typed, place) =
     each(("45.30155 0", "45°18'05.5800000\"N"), ("45.0 30.0 15.5", "45°30'15.5000000\"N"))
-  expect after(["angles packed", "angles decimal", typed]).contains(" at {place} on ")
+  expect after(["angles packed", "angles decimal"]).ask(typed).contains(" at {place} on ")
 }
 
 test "a packed latitude is refused in the same words as it is with spaces" {
@@ -307,21 +342,23 @@ test "a packed latitude is refused in the same words as it is with spaces" {
     ("-45.3 S", "-45 30 S"),
     ("grid 49.75", "grid 49 75"),
   )
-  var calculator = session_after(["angles packed"])
-  expect calculator.refusal(packed) == refusal(spaced)
+  var calculator = after(["angles packed"])
+  expect calculator.refusal(packed) == Session.new().refusal(spaced)
 }
 
-expect refusal("angles grads") == "angles must be packed or decimal"
-expect refusal(each("angles", "angles packed now")).ends_with("try help")
+expect Session.new().refusal("angles grads") == "angles must be packed or decimal"
+expect Session.new().refusal(each("angles", "angles packed now")).ends_with("try help")
 
 test "other numbers aren't packed" {
-  expect after(["angles packed", "distance 5000000.3"]).starts_with("latitude 45°08'07.7153495\"N ")
+  expect after(["angles packed"])
+    .ask("distance 5000000.3")
+    .starts_with("latitude 45°08'07.7153495\"N ")
   line = each("ellipsoid 6378137.75 0.0075", "tolerance 0.75", "grid 49, 0.9975, 0.75")
-  expect after(["angles packed", line, "angles decimal"]) == after([line])
+  expect after(["angles packed", line]).ask("angles decimal") == Session.new().ask(line)
 }
 
 test "a grid's origin is packed, and its other numbers and its northings aren't" {
-  var calculator = session_after(["angles packed", "ellipsoid clarke1866"])
+  var calculator = after(["angles packed", "ellipsoid clarke1866"])
   expect calculator.ask("grid 36.4, 0.999975, 100.3 usft").lines()[1]
     == "  grid 36°40'00.0000000\"N, 0.999975, 100.3 usft"
   expect calculator.ask("41.5255").lines()[0]
@@ -330,7 +367,7 @@ test "a grid's origin is packed, and its other numbers and its northings aren't"
 }
 
 test "a grid doesn't move when the angles change" {
-  var calculator = session_after(["tolerance 0.001", "grid 49.5"])
+  var calculator = after(["tolerance 0.001", "grid 49.5"])
   expect calculator.ask("ANGLES Packed") == """
     WGS 84, order 4: truncation ≤ 0.0000044 m everywhere
       grid 49°30'00.0000000"N, 1, 0 m
@@ -338,7 +375,8 @@ test "a grid doesn't move when the angles change" {
       meets the tolerance of 0.001 m
     """
   expect calculator.ask("49.3").starts_with("northing 0.00000000 m at ")
-  expect after(["angles packed", "grid 49.3", "angles decimal"]) == after(["grid 49.5"])
+  expect after(["angles packed", "grid 49.3"]).ask("angles decimal")
+    == Session.new().ask("grid 49.5")
 }
 
 test "each reply to a setting has the angles just before its verdict, and keeps them" {
@@ -352,31 +390,11 @@ test "each reply to a setting has the angles just before its verdict, and keeps 
     "tolerance 1",
     "raise",
   )
-  var calculator = session_after(["angles packed", "tolerance 1e5", "grid 49"])
-  expect calculator.ask(setting) == after(["tolerance 1e5", "grid 49", setting])
+  var calculator = after(["angles packed", "tolerance 1e5", "grid 49"])
+  expect calculator.ask(setting) == after(["tolerance 1e5", "grid 49"])
+    .ask(setting)
     .replace("\n  meets", "\n  angles packed\n  meets")
   expect calculator.ask("45.3").contains(" at 45°30'00.0000000\"N on ")
-}
-
-fn session_after(lines: [Str]) -> Session {
-  var calculator = Session.new()
-  for line in lines { _ = calculator.ask(line) }
-  calculator
-}
-
-fn Session.refusal(edit self, line: Str) -> Text {
-  _ = @run(line) catch refused { return refused.message }
-  panic("the line was accepted")
-}
-
-fn Session.ask(edit self, line: Str) -> Text {
-  :text(text) = @run(line) else panic("expected text")
-  text
-}
-
-// The truncation and rounding bounds that an answer shows, in meters.
-fn shown_bounds(text: Str) -> (F64, F64) {
-  (printed.truncation(text).meters, printed.rounding(text).meters)
 }
 
 // Reads a length back from how it prints, such as 0.0012 or 4.2e-132, in units of 1e-400.
@@ -393,8 +411,6 @@ fn sum_by_hand(first: F64, second: F64) -> big.Integer {
   printed_units(first).add(printed_units(second))
 }
 
-fn says_met(text: Str) -> Bool { text.contains("\n  meets the tolerance") }
-
 fn just_below(length: F64) -> F64 { F64.from_bits(length.bits() - 1) }
 
 test "what's printed can be typed back in" (
@@ -403,7 +419,7 @@ test "what's printed can be typed back in" (
   place: Place,
   angles: Angles,
 ) {
-  var calculator = session_after(["angles {angles.name}"])
+  var calculator = after(["angles {angles.name}"])
   sample = shape.ellipsoid()
   _ = calculator.ask("ellipsoid {sample.axis} {sample.flattening}")
   _ = calculator.ask("order {order}")
@@ -416,7 +432,7 @@ test "what's printed can be typed back in" (
 test "the verdict changes exactly at the bounds that are shown" {
   query = each("60", "-0.001", "distance 7000000", "distance -3")
   order = "order {each(2, 3, 4, 5)}"
-  (truncation, rounding) = shown_bounds(after([order, query]))
+  (truncation, rounding) = shown_bounds(after([order]).ask(query))
   sum = "{sum_by_hand(truncation, rounding)}e-400".to_float() else panic("expected a number")
   for (limit, verdict) in [
     (just_below(truncation), "doesn't meet"),
@@ -424,7 +440,8 @@ test "the verdict changes exactly at the bounds that are shown" {
     (just_below(sum), "truncation meets"),
     (sum, "meets"),
   ] {
-    expect after([order, "tolerance {limit}", query])
+    expect after([order, "tolerance {limit}"])
+      .ask(query)
       .lines()[2]
       .starts_with("  {verdict} the tolerance of {limit} m")
   }
@@ -442,10 +459,10 @@ test "a tolerance near the sum of the bounds is met just when they add up to no 
     latitude.format(place.latitude()),
     "distance {true_arc(sample, to_degrees(place.latitude()))}",
   ] {
-    (truncation, rounding) = shown_bounds(after([settings, "order {order}", query]))
+    (truncation, rounding) = shown_bounds(after([settings, "order {order}"]).ask(query))
     for offset in 0..5 {
       limit = F64.from_bits((truncation + rounding).bits() - 2 + u64(offset))
-      expect says_met(after([settings, "order {order}", "tolerance {limit}", query]))
+      expect says_met(after([settings, "order {order}", "tolerance {limit}"]).ask(query))
         == (sum_by_hand(truncation, rounding).compare(printed_units(limit)) <= 0)
     }
   }
@@ -520,7 +537,7 @@ test "after any settings on a grid, answers are within their bounds, and the bou
   place: Place,
 ) {
   var shape = Preset.wgs84.ellipsoid(), layout = first, start = first.false_northing(shape)
-  var calculator = session_after(["grid {first.typed(shape)}"]), limit: F64? = none
+  var calculator = after(["grid {first.typed(shape)}"]), limit: F64? = none
   for step in steps {
     match step {
       :grid(next) => {
