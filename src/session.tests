@@ -474,108 +474,120 @@ type Tenths = Int where 0 <= it <= 140
 type Step = ellipsoid(Shape) | order(Order) | tolerance(Tenths) | raise
 type Steps = List<Step> where it.size <= 8
 
-// This goes by the printed text alone, and keeps its own copy of the settings.
+// A session, and the test's own copy of its settings. The checks go by that copy and the printed
+// text alone.
+type Trial {
+  calculator: Session = Session.new(),
+  shape: Ellipsoid = Preset.wgs84.ellipsoid(),
+  order: Int = 4,
+  limit: F64? = none,
+  grid: TrialGrid? = none,
+}
+
+// The false northing is kept as it was typed, since a layout's own would follow the ellipsoid.
+data TrialGrid { layout: Layout, false_northing: F64 }
+
+// Types a setting, and follows it in the copy.
+fn Trial.play(edit self, step: Step) {
+  match step {
+    :ellipsoid(sample) => {
+      next = sample.ellipsoid()
+      line = "ellipsoid {next.axis} {next.flattening}"
+      if @grid is some(chosen)
+          and chosen.false_northing.abs() * meters_in(chosen.layout.unit) > 2.0 * next.axis {
+        _ = @calculator.refusal(line)
+      } else {
+        @shape = next
+        @set(line)
+      }
+    }
+    :order(chosen) => {
+      @order = chosen
+      @set("order {chosen}")
+    }
+    :tolerance(tenths) => {
+      meters = @shape.axis * 10.0.pow(-F64(tenths) / 10.0)
+      @limit = meters
+      @set("tolerance {meters}")
+    }
+    :raise => {
+      reply = @calculator.ask("raise") catch _ { return }
+      raised = word_after(reply, ", order ").to_int() else panic("expected an order")
+      expect raised >= @order and reply == @summary()
+      expect not reply.contains("doesn't meet") and not reply.ends_with("try raise")
+      @order = raised
+    }
+  }
+}
+
+fn Trial.set(edit self, line: Str) {
+  reply = @calculator.ask(line)
+  expect reply == @summary()
+}
+
+fn Trial.set_grid(edit self, layout: Layout) {
+  @grid = TrialGrid { layout, false_northing: layout.false_northing(@shape) }
+  @set("grid {layout.typed(@shape)}")
+}
+
+fn Trial.summary(edit self) -> Text { @calculator.ask("grid") }
+
+// Checks the order, the bounds and the verdict of an answer that's `error` meters from the truth.
+fn Trial.check(self, text: Str, error: F64, summary: Str) {
+  (truncation, rounding) = shown_bounds(text)
+  expect text.contains("\n  order {@order}, ")
+  expect error <= truncation + rounding
+  expect truncation <= figure(summary, "truncation ≤ ")
+  expect says_met(text)
+    == (@limit is some(meters)
+      and sum_by_hand(truncation, rounding).compare(printed_units(meters)) <= 0)
+  if says_met(text) { expect error <= figure(text, "tolerance of ") }
+  if says_met(summary) { expect says_met(text) }
+  if text.contains("doesn't meet") { expect summary.contains("doesn't meet") }
+}
+
 test "after any settings, answers are within their bounds, and within a tolerance that's met" (
   steps: Steps,
   place: Place,
 ) {
-  var calculator = Session.new(), shape = Preset.wgs84.ellipsoid(), order = 4
-  var limit: F64? = none
+  var trial = Trial {}
   for step in steps {
-    var summary = ""
-    match step {
-      :ellipsoid(sample) => {
-        shape = sample.ellipsoid()
-        summary = calculator.ask("ellipsoid {shape.axis} {shape.flattening}")
-      }
-      :order(chosen) => {
-        order = chosen
-        summary = calculator.ask("order {chosen}")
-      }
-      :tolerance(tenths) => {
-        meters = shape.axis * 10.0.pow(-F64(tenths) / 10.0)
-        limit = meters
-        summary = calculator.ask("tolerance {meters}")
-      }
-      :raise => {
-        summary = calculator.ask("raise") catch _ { continue }
-        raised = summary.cut_text(", order ").1?.cut(':').0.to_int() else panic("expected an order")
-        expect raised >= order and not summary.ends_with("try raise")
-        order = raised
-      }
-    }
+    trial.play(step)
+    summary = trial.summary()
+    distance = true_arc(trial.shape, to_degrees(place.latitude()))
+    forward = trial.calculator.ask(latitude.format(place.latitude()))
+    trial.check(forward, (figure(forward, "arc ") - distance).abs(), summary)
 
-    distance = true_arc(shape, to_degrees(place.latitude()))
-    forward = calculator.ask(latitude.format(place.latitude()))
-    backward = calculator.ask("distance {distance}")
-    found = found_latitude(backward)
-    for (text, length) in [
-      (forward, figure(forward, "arc ")),
-      (backward, true_arc(shape, to_degrees(found))),
-    ] {
-      error = (length - distance).abs()
-      (truncation, rounding) = shown_bounds(text)
-      expect text.contains("\n  order {order}, ")
-      expect error <= truncation + rounding
-      expect truncation <= figure(summary, "truncation ≤ ")
-      expect says_met(text)
-        == (limit is some(meters)
-          and sum_by_hand(truncation, rounding).compare(printed_units(meters)) <= 0)
-      if says_met(summary) { expect says_met(text) }
-      if says_met(text) { expect error <= figure(text, "tolerance of ") }
-    }
+    backward = trial.calculator.ask("distance {distance}")
+    reached = true_arc(trial.shape, to_degrees(found_latitude(backward)))
+    trial.check(backward, (reached - distance).abs(), summary)
   }
 }
 
 type GridStep = setting(Step) | grid(Layout) | angles(Angles)
 type GridSteps = List<GridStep> where it.size <= 6
 
-// Like the test above, this goes by the printed text alone and keeps its own copy of the settings.
 test "after any settings on a grid, answers are within their bounds, and the bounds everywhere" (
   first: Layout,
   steps: GridSteps,
   place: Place,
 ) {
-  var shape = Preset.wgs84.ellipsoid(), layout = first, start = first.false_northing(shape)
-  var calculator = after(["grid {first.typed(shape)}"]), limit: F64? = none
+  var trial = Trial {}
+  trial.set_grid(first)
   for step in steps {
     match step {
-      :grid(next) => {
-        (layout, start) = (next, next.false_northing(shape))
-        _ = calculator.ask("grid {layout.typed(shape)}")
-      }
-      :angles(angles) => _ = calculator.ask("angles {angles.name}")
-      :setting(:ellipsoid(sample)) => {
-        next = sample.ellipsoid()
-        is_accepted = calculator.run("ellipsoid {next.axis} {next.flattening}") returns _
-        expect is_accepted == (start.abs() * meters_in(layout.unit) <= 2.0 * next.axis)
-        if is_accepted { shape = next }
-      }
-      :setting(:order(chosen)) => _ = calculator.ask("order {chosen}")
-      :setting(:tolerance(tenths)) => {
-        meters = shape.axis * 10.0.pow(-F64(tenths) / 10.0)
-        limit = meters
-        _ = calculator.ask("tolerance {meters}")
-      }
-      :setting(:raise) => {
-        raised = calculator.ask("raise") catch _ { continue }
-        expect not raised.contains("doesn't meet")
-      }
+      :setting(setting) => trial.play(setting)
+      :grid(layout) => trial.set_grid(layout)
+      :angles(angles) => trial.set("angles {angles.name}")
     }
 
-    summary = calculator.ask("grid")
-    expect calculator.ask(summary.lines()[1]) == summary
+    summary = trial.summary()
+    expect trial.calculator.ask(summary.lines()[1]) == summary
     var greatest = 0.0
     for to in [place.latitude(), -latitude.pole, latitude.pole] {
-      for (text, error) in calculator.ask_each_way(shape, layout, start, to) {
-        (truncation, rounding) = shown_bounds(text)
-        greatest = max(greatest, truncation)
-        expect error <= truncation + rounding
-        expect says_met(text)
-          == (limit is some(meters)
-            and sum_by_hand(truncation, rounding).compare(printed_units(meters)) <= 0)
-        if says_met(summary) { expect says_met(text) }
-        if text.contains("doesn't meet") { expect summary.contains("doesn't meet") }
+      for (text, error) in trial.ask_each_way(to) {
+        trial.check(text, error, summary)
+        greatest = max(greatest, printed.truncation(text).meters)
       }
     }
 
@@ -583,27 +595,23 @@ test "after any settings on a grid, answers are within their bounds, and the bou
   }
 }
 
-// Asks each query about a place, and returns the answers with their errors in meters.
-fn Session.ask_each_way(
-  edit self,
-  shape: Ellipsoid,
-  layout: Layout,
-  start: F64,
-  place: Latitude,
-) -> List<(Text, F64)> {
+// Asks each query about a place on the grid, and returns the answers with their errors in meters.
+fn Trial.ask_each_way(edit self, place: Latitude) -> List<(Text, F64)> {
+  TrialGrid { layout, false_northing } = @grid else panic("expected a grid")
   (origin, degrees) = (to_degrees(layout.origin.latitude()), to_degrees(place))
-  truth = start + true_offset(shape, origin, layout.scale.value(), degrees) / meters_in(layout.unit)
-  forward = @ask(latitude.format(place))
+  offset = true_offset(@shape, origin, layout.scale.value(), degrees)
+  truth = false_northing + offset / meters_in(layout.unit)
+  forward = @calculator.ask(latitude.format(place))
   var answers: List<(Text, F64)> = [
     (forward, (figure(forward, "northing ") - truth).abs() * meters_in(layout.unit)),
   ]
   for backward in [
-    @type_back(forward),
-    @ask("northing {truth}"),
-    @ask("distance {true_arc(shape, degrees)}"),
+    @calculator.type_back(forward),
+    @calculator.ask("northing {truth}"),
+    @calculator.ask("distance {true_arc(@shape, degrees)}"),
   ] {
-    found = found_latitude(backward)
-    answers.push((backward, true_offset(shape, to_degrees(found), 1.0, degrees).abs()))
+    found = to_degrees(found_latitude(backward))
+    answers.push((backward, true_offset(@shape, found, 1.0, degrees).abs()))
   }
 
   answers
