@@ -118,6 +118,20 @@ test "it takes no arguments but --help" with scenarios {
   })
 }
 
+// What a terminal sends for each key.
+const enter = "\r"
+const alt_enter = "\u{1b}\r"
+const escape = "\u{1b}"
+const up = "\u{1b}[A"
+const down = "\u{1b}[B"
+const left = "\u{1b}[D"
+const ctrl_c = "\u{3}"
+const ctrl_d = "\u{4}"
+const ctrl_l = "\u{c}"
+
+// What it sends for a bracketed paste.
+fn pasted(text: Str) -> Text { "\u{1b}[200~{text}\u{1b}[201~" }
+
 fn screen(process: HostProcess) -> Text {
   var pane = tui.Pane.new(80, 24, 0)
   _ = pane.push(process.terminal_output().bytes)
@@ -130,22 +144,39 @@ fn press(process: HostProcess, keys: Str, expected: Str) {
   expect becomes_true(1s, () => screen(process).contains(expected))
 }
 
+// Only the open menu shows every ellipsoid at once.
+fn wait_for_menu(process: HostProcess) {
+  expect becomes_true(1s, () => Preset.all.all(preset => screen(process).contains(preset.title)))
+}
+
+fn open_menu(process: HostProcess) {
+  process.type_text("ellipsoid{enter}")
+  wait_for_menu(process)
+}
+
 fn start_at_menu() -> HostProcess {
   process = start_command("", has_terminal: true)
-  press(process, "", "Everest 1830")
+  wait_for_menu(process)
+  process
+}
+
+// Gets past the opening menu, on WGS 84.
+fn start_at_prompt() -> HostProcess {
+  process = start_at_menu()
+  press(process, enter, "WGS 84, order 4")
   process
 }
 
 test "a terminal has a menu of ellipsoids, and a history of lines" with scenarios {
   with_tool(() => {
     process = start_at_menu()
-    press(process, "\u{1b}[B\r", "GRS 80, order 4")
-    press(process, "45\r", "45°00'00.0000000\"N on GRS 80")
-    press(process, "ellipsoid\r", "Everest 1830")
-    press(process, "bessel\r", "Bessel 1841, order 4")
-    press(process, "\u{1b}[A\u{1b}[A\r", "45°00'00.0000000\"N on Bessel 1841")
-    press(process, "91\r", "refused: a latitude must be within 90 degrees")
-    process.type_text("quit\r")
+    press(process, "{down}{enter}", "GRS 80, order 4")
+    press(process, "45{enter}", "45°00'00.0000000\"N on GRS 80")
+    open_menu(process)
+    press(process, "bessel{enter}", "Bessel 1841, order 4")
+    press(process, "{up}{up}{enter}", "45°00'00.0000000\"N on Bessel 1841")
+    press(process, "91{enter}", "refused: a latitude must be within 90 degrees")
+    process.type_text("quit{enter}")
     expect process.wait_for_exit(1s) == 0
   })
 }
@@ -155,9 +186,9 @@ test "what isn't a name chooses nothing at the menu" with scenarios {
   with_tool(() => {
     process = start_at_menu()
     press(process, typed, "{typed}  0/11")
-    process.type_text("\r")
+    process.type_text(enter)
     expect not becomes_true(1s, () => screen(process).contains("Type a latitude"))
-    press(process, "\u{1b}", "WGS 84, order 4")
+    press(process, escape, "WGS 84, order 4")
   })
 }
 
@@ -190,7 +221,7 @@ test "each ellipsoid is chosen by either name, and the terminal has shown its nu
   typed = each(preset.name, preset.title, preset.title.lower_ascii())
   with_tool(() => {
     process = start_at_menu()
-    press(process, "{typed}\r", "{preset.title}, order 4")
+    press(process, "{typed}{enter}", "{preset.title}, order 4")
     expect process.terminal_output()
       .contains("a = {preset.axis} m, f = 1/{preset.inverse_flattening}")
   })
@@ -199,25 +230,27 @@ test "each ellipsoid is chosen by either name, and the terminal has shown its nu
 test "Enter alone at the menu keeps a listed ellipsoid's numbers as they were typed"
     with scenarios {
   with_tool(() => {
-    process = start_at_menu()
-    press(process, "\r", "WGS 84, order 4")
-    press(process, "ellipsoid 6378206.4 1/294.9786982139058\rellipsoid\r", "> other")
-    press(process, "\r\u{3}grid\r", "> grid\na = 6378206.4 m, f = 1/294.9786982139058, order 4")
+    process = start_at_prompt()
+    press(process, "ellipsoid 6378206.4 1/294.9786982139058{enter}ellipsoid{enter}", "> other")
+    press(
+      process,
+      "{enter}{ctrl_c}grid{enter}",
+      "> grid\na = 6378206.4 m, f = 1/294.9786982139058, order 4",
+    )
   })
 }
 
 test "the menu opens on the current ellipsoid, or on other if its numbers were typed"
     with scenarios {
   with_tool(() => {
-    process = start_at_menu()
-    press(process, "\r", "WGS 84, order 4")
-    press(process, "ellipsoid airy\r", "Airy 1830, order 4")
-    press(process, "ellipsoid\r", "Everest 1830")
-    press(process, "\r45\r", "arc 4984583.20262650 m at 45°00'00.0000000\"N on Airy 1830")
-    press(process, "ellipsoid 3396190 1/169.894\r", "f = 1/169.894, order 4")
-    press(process, "ellipsoid\r", "> other")
-    press(process, "\r", "Add the semi-major axis")
-    press(process, "1000 1/4\r", "a = 1000 m, f = 1/4, order 4")
+    process = start_at_prompt()
+    press(process, "ellipsoid airy{enter}", "Airy 1830, order 4")
+    open_menu(process)
+    press(process, "{enter}45{enter}", "arc 4984583.20262650 m at 45°00'00.0000000\"N on Airy 1830")
+    press(process, "ellipsoid 3396190 1/169.894{enter}", "f = 1/169.894, order 4")
+    press(process, "ellipsoid{enter}", "> other")
+    press(process, enter, "Add the semi-major axis")
+    press(process, "1000 1/4{enter}", "a = 1000 m, f = 1/4, order 4")
   })
 }
 
@@ -227,19 +260,19 @@ type Choices = List<Choice> where it.size <= 3
 
 test "Enter alone at the menu never changes the ellipsoid" (choices: Choices) with scenarios {
   with_tool(() => {
-    process = start_at_menu()
-    press(process, "\r", "WGS 84, order 4")
+    process = start_at_prompt()
     for choice in choices {
       (keys, name) = match choice {
-        :at_menu(preset) => ("ellipsoid\r{preset.name}\r", "{preset.title}")
-        :by_name(preset) => ("ellipsoid {preset.name}\r", "{preset.title}")
+        :at_menu(preset) => ("ellipsoid{enter}{preset.name}{enter}", "{preset.title}")
+        :by_name(preset) => ("ellipsoid {preset.name}{enter}", "{preset.title}")
         :by_numbers(preset) =>
-          ("ellipsoid {preset.axis} 1/{preset.inverse_flattening}\r", preset.numbers())
+          ("ellipsoid {preset.axis} 1/{preset.inverse_flattening}{enter}", preset.numbers())
       }
 
       // Ctrl-L clears the screen of earlier replies, and Ctrl-C drops any command that's begun.
-      press(process, "{keys}\u{c}ellipsoid\r", "Ellipsoid\n")
-      process.type_text("\r\u{3}45\r")
+      process.type_text(keys + ctrl_l)
+      open_menu(process)
+      process.type_text("{enter}{ctrl_c}45{enter}")
 
       // A long name wraps, so the screen's rows are joined.
       expect becomes_true(
@@ -251,43 +284,41 @@ test "Enter alone at the menu never changes the ellipsoid" (choices: Choices) wi
 }
 
 test "the order and the tolerance outlast the menu" with scenarios {
-  (keys, name) = each(("\u{1b}", "GRS 80"), ("airy\r", "Airy 1830"))
+  (keys, name) = each((escape, "GRS 80"), ("airy{enter}", "Airy 1830"))
   with_tool(() => {
     process = start_at_menu()
-    press(process, "\u{1b}[B\r", "GRS 80, order 4")
-    press(process, "tolerance 0.001\r", "  meets the tolerance of 0.001 m")
-    press(process, "order 2\r", "  doesn't meet the tolerance of 0.001 m")
-    press(process, "ellipsoid\r", "Everest 1830")
+    press(process, "{down}{enter}", "GRS 80, order 4")
+    press(process, "tolerance 0.001{enter}", "  meets the tolerance of 0.001 m")
+    press(process, "order 2{enter}", "  doesn't meet the tolerance of 0.001 m")
+    open_menu(process)
     process.type_text(keys)
     expect becomes_true(1s, () => screen(process).count("doesn't meet") == 2)
-    press(process, "45\r", "on {name}\n  order 2,")
+    press(process, "45{enter}", "on {name}\n  order 2,")
     expect screen(process).count("doesn't meet") == 3
   })
 }
 
 test "packed angles outlast the menu, whose reply names them" with scenarios {
-  keys = each("\u{1b}", "airy\r")
+  keys = each(escape, "airy{enter}")
   with_tool(() => {
-    process = start_at_menu()
-    press(process, "\r", "WGS 84, order 4")
-    press(process, "angles packed\r", "everywhere\n  angles packed")
-    press(process, "ellipsoid\r", "Everest 1830")
+    process = start_at_prompt()
+    press(process, "angles packed{enter}", "everywhere\n  angles packed")
+    open_menu(process)
     process.type_text(keys)
     expect becomes_true(1s, () => screen(process).count("everywhere\n  angles packed") == 2)
-    press(process, "45.3\r", " at 45°30'00")
+    press(process, "45.3{enter}", " at 45°30'00")
   })
 }
 
 test "the menu refuses an ellipsoid that's too small for the grid, and carries on" with scenarios {
   with_tool(() => {
-    process = start_at_menu()
-    press(process, "\r", "WGS 84, order 4")
-    press(process, "grid 0, 1, 12756274\r", "N, 1, 12756274 m")
-    press(process, "ellipsoid\r", "Everest 1830")
-    press(process, "airy\r", "refused: the grid's false northing would be over twice")
-    press(process, "order 5\r", "WGS 84, order 5")
-    press(process, "ellipsoid\r", "Everest 1830")
-    press(process, "krassovsky\r", "Krassovsky 1940, order 5")
+    process = start_at_prompt()
+    press(process, "grid 0, 1, 12756274{enter}", "N, 1, 12756274 m")
+    open_menu(process)
+    press(process, "airy{enter}", "refused: the grid's false northing would be over twice")
+    press(process, "order 5{enter}", "WGS 84, order 5")
+    open_menu(process)
+    press(process, "krassovsky{enter}", "Krassovsky 1940, order 5")
     expect screen(process).count("grid 0°00'00.0000000\"N, 1, 12756274 m") == 3
   })
 }
@@ -295,33 +326,32 @@ test "the menu refuses an ellipsoid that's too small for the grid, and carries o
 test "the menu's last row leads to typing an ellipsoid" with scenarios {
   with_tool(() => {
     process = start_at_menu()
-    press(process, "\u{1b}[A\r", "> ellipsoid")
-    press(process, "1000 1/4\r", "a = 1000 m, f = 1/4, order 4")
+    press(process, "{up}{enter}", "> ellipsoid")
+    press(process, "1000 1/4{enter}", "a = 1000 m, f = 1/4, order 4")
   })
 }
 
 test "Esc and Ctrl-C close the menu, Ctrl-C drops a line, and Ctrl-D ends" with scenarios {
-  key = each("\u{1b}", "\u{3}")
+  key = each(escape, ctrl_c)
   with_tool(() => {
     process = start_at_menu()
     press(process, key, "WGS 84, order 4")
     press(process, "1", "> 1")
-    press(process, "\u{3}2\r", " at 2°00'00")
-    process.type_text("\u{4}")
+    press(process, "{ctrl_c}2{enter}", " at 2°00'00")
+    process.type_text(ctrl_d)
     expect process.wait_for_exit(1s) == 0
   })
 }
 
 test "Tab separates at the prompt" with scenarios {
   with_tool(() => {
-    process = start_at_menu()
-    press(process, "\r", "WGS 84, order 4")
-    press(process, "1\t5.5\r", "arc 120710.39777099 m at 1°05'30.0000000\"N on WGS 84")
-    press(process, "45\t30\t15.5\r", " at 45°30'15.5000000\"N")
+    process = start_at_prompt()
+    press(process, "1\t5.5{enter}", "arc 120710.39777099 m at 1°05'30.0000000\"N on WGS 84")
+    press(process, "45\t30\t15.5{enter}", " at 45°30'15.5000000\"N")
 
     // It does so wherever the cursor is: here, after three Lefts, and then on a second line.
-    press(process, "25.5{"\u{1b}[D".repeat(3)}\t\r", " at 2°05'30.0000000\"N")
-    press(process, "0\u{1b}\r3\t5.5\r", " at 3°05'30.0000000\"N")
+    press(process, "25.5{left.repeat(3)}\t{enter}", " at 2°05'30.0000000\"N")
+    press(process, "0{alt_enter}3\t5.5{enter}", " at 3°05'30.0000000\"N")
   })
 }
 
@@ -350,20 +380,22 @@ test "a line that's typed or pasted gets the reply that it gets in a pipe" (
   is_bracketed: Bool,
 ) with scenarios {
   line = "{start.text}{first}" + columns.map(((gap, column)) => "{gap.text}{column}").join("")
-  keys = if is_bracketed { "\u{1b}[200~{line}\u{1b}[201~" } else { line }
+  keys = if is_bracketed { pasted(line) } else { line }
   with_tool(() => {
     piped = run_command("", input: line)
-    process = start_at_menu()
-    press(process, "\r", "WGS 84, order 4")
-    press(process, "{keys}\r", piped.stdout + piped.stderr.replace("meridian: line 1", "refused"))
+    process = start_at_prompt()
+    press(
+      process,
+      "{keys}{enter}",
+      piped.stdout + piped.stderr.replace("meridian: line 1", "refused"),
+    )
   })
 }
 
 test "each line of a paste is answered" with scenarios {
   with_tool(() => {
-    process = start_at_menu()
-    press(process, "\r", "WGS 84, order 4")
-    press(process, "\u{1b}[200~10\n20\u{1b}[201~\r", " at 20°00'00")
+    process = start_at_prompt()
+    press(process, pasted("10\n20") + enter, " at 20°00'00")
     expect screen(process).contains(" at 10°00'00")
   })
 }
@@ -371,7 +403,7 @@ test "each line of a paste is answered" with scenarios {
 test "a dumb terminal gets plain lines" with scenarios {
   with_tool(() => {
     process = start_command("TERM=dumb", has_terminal: true)
-    press(process, "45\r", "arc 4984944.37797803 m")
+    press(process, "45{enter}", "arc 4984944.37797803 m")
   })
 }
 
