@@ -43,6 +43,15 @@ test "a refused line is named, the rest are answered, and the exit code is 1" wi
   })
 }
 
+test "quit keeps an earlier refusal's exit code, and no later line is refused" with scenarios {
+  with_tool(() => {
+    expect run_command("", input: "91\nquit\n92\n") == CommandResult {
+      exit_code: 1,
+      stderr: "meridian: line 1: a latitude must be within 90 degrees of the equator\n",
+    }
+  })
+}
+
 test "a refused grid or northing changes nothing, and the exit code is 1" with scenarios {
   refused = [
     "northing 5",
@@ -190,6 +199,11 @@ test "what isn't a name chooses nothing at the menu" with scenarios {
     expect not becomes_true(1s, () => screen(process).contains("Type a latitude"))
     press(process, escape, "WGS 84, order 4")
   })
+}
+
+test "the menu matches scattered letters, even those of a name that isn't listed" with scenarios {
+  (typed, title) = each(("c66", "Clarke 1866"), ("etrs89", "Everest 1830 (1937)"))
+  with_tool(() => press(start_at_menu(), typed + enter, "{title}, order 4"))
 }
 
 fn has_in_order(names: Str, typed: Str) -> Bool {
@@ -343,6 +357,27 @@ test "Esc and Ctrl-C close the menu, Ctrl-C drops a line, and Ctrl-D ends" with 
   })
 }
 
+test "Ctrl-D closes the menu, keeps the ellipsoid and doesn't end the run" with scenarios {
+  with_tool(() => {
+    process = start_at_prompt()
+    press(process, "ellipsoid airy{enter}", "Airy 1830, order 4")
+    open_menu(process)
+    process.type_text(ctrl_d)
+    expect becomes_true(1s, () => screen(process).count("Airy 1830, order 4") == 2)
+    press(process, "45{enter}", "arc 4984583.20262650 m at 45°00'00.0000000\"N on Airy 1830")
+  })
+}
+
+test "Down goes forward through the history" with scenarios {
+  with_tool(() => {
+    process = start_at_prompt()
+    press(process, "10{enter}20{enter}", " at 20°00'00")
+    process.type_text("{up}{up}{down}{enter}")
+    expect becomes_true(1s, () => screen(process).count(" at 20°00'00") == 2)
+    expect screen(process).count(" at 10°00'00") == 1
+  })
+}
+
 test "Tab separates at the prompt" with scenarios {
   with_tool(() => {
     process = start_at_prompt()
@@ -397,6 +432,23 @@ test "each line of a paste is answered" with scenarios {
     process = start_at_prompt()
     press(process, pasted("10\n20") + enter, " at 20°00'00")
     expect screen(process).contains(" at 10°00'00")
+  })
+}
+
+test "a paste's answers and refusals come in order" with scenarios {
+  with_tool(() => {
+    (first, last) = (run_command("", input: "10").stdout, run_command("", input: "20").stdout)
+    refusal = "refused: a latitude must be within 90 degrees of the equator\n"
+    press(start_at_prompt(), pasted("10\n91\n20") + enter, first + refusal + last)
+  })
+}
+
+test "quit in a paste ends the run, and no later line is answered" with scenarios {
+  with_tool(() => {
+    process = start_at_prompt()
+    press(process, pasted("10\nquit\n20") + enter, " at 10°00'00")
+    expect process.wait_for_exit(1s) == 0
+    expect screen(process).count("arc ") == 1
   })
 }
 

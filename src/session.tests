@@ -62,6 +62,22 @@ test "a line is read to its end, however long" {
     == "a latitude must be within 90 degrees of the equator"
 }
 
+test "minus zero and zero south are the equator" {
+  expect Session.new().ask(each("-0", "0 S")) == """
+    arc 0.00000000 m at 0°00'00.0000000"N on WGS 84
+      order 4, truncation ≤ 0 m, rounding ≤ 0.0000032 m
+    """
+  expect Session.new().ask("distance -0").lines()[0]
+    == "latitude 0°00'00.0000000\"N (0.00000000000°) at 0 m on WGS 84"
+}
+
+test "at a low order, a distance is answered up to just past the true pole" {
+  var calculator = after(["order 2"])
+  expect calculator.ask("distance 10001965.729314").starts_with("latitude 90°00'00.0000000\"N ")
+  expect calculator.refusal("distance 10001965.729315")
+    == "that's beyond the pole, which is 10001965.72931273 m from the equator"
+}
+
 test "every preset can be chosen by the name in its row" {
   index = each(0..Preset.all.size)
   name = preset_rows()[index].cut(' ').0
@@ -171,6 +187,21 @@ test "a false northing may be zero, or have a zero before its point" {
     each((",1,35", "35"), (", 1, 0", "0"), (", 1, 0.5", "0.5"), (", 1, -0.05", "-0.05"))
   expect Session.new().ask("grid 53 30{parts}").lines()[1]
     == "  grid 53°30'00.0000000\"N, 1, {meters} m"
+}
+
+test "only a false northing is refused for a leading zero" {
+  var calculator = after(["grid 0, 1, 5"])
+  expect calculator.ask("northing 007").starts_with("latitude 0°00'00.0651146\"N ")
+  expect calculator.ask("distance 0035").starts_with("latitude 0°00'01.1395055\"N ")
+  expect calculator.ask("order 03").starts_with("WGS 84, order 3: ")
+  expect calculator.ask("tolerance 00.5").ends_with("\n  meets the tolerance of 0.5 m")
+}
+
+test "a flattening and a scale are judged as the nearest F64" {
+  var calculator = Session.new()
+  expect calculator.refusal("ellipsoid 6378137 0.499999999999999999").starts_with("the flattening ")
+  expect calculator.ask("grid 49, 1.10000000000000000001").ends_with("N, 1.1, 0 m")
+  expect calculator.refusal("grid 49, 1.1000000000000003").starts_with("a grid's scale must be ")
 }
 
 test "a grid's bound everywhere is at the further pole, and raise goes by it" {

@@ -83,3 +83,9 @@ replies packed '%s.%02d%02d\n' > packed
 replies decimal '%s %d %d\n' > spaced
 cmp packed spaced
 test "$(grep -c '^arc ' packed)" -eq 10801
+
+# A folder can't be read as input.
+code=0
+"$PROGRAM" < . > out 2> err || code=$?
+test "$code" -eq 2
+test ! -s out
