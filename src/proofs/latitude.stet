@@ -1,5 +1,4 @@
-// The proofs that a formatted latitude reads back, and that a packed one reads as it does with
-// spaces. They follow the parser through the text.
+// Lemmas for latitude/guarantees.stet, which follow the parser through the text.
 part of latitude
 
 // No text that a program can hold is longer.

@@ -1,0 +1,116 @@
+// Reads a latitude's text into its direction and its parts.
+part of latitude
+
+const digits = ascii_set("0123456789")
+const blanks = ascii_set(" \t")
+
+// The marks that may follow each part. Seconds can't be mistaken for minutes, as in 45°15", since a
+// mark is only accepted in its own place.
+table Part | mark: Str | other_mark: Str {
+  degrees  | "°"       | "º"
+  minutes  | "'"       | "′"
+  seconds  | "\""      | "\u{2033}"
+}
+
+// Reads one number, or degrees and minutes with or without seconds, to the nearest step.
+pub fn parse(text: Str, angles: Angles = :decimal) -> Latitude {
+  claim never panics
+  claim terminates
+  claim succeeds == (read_parts(text.bytes, angles) returns parts and is_allowed(parts))
+
+  from_parts(read_parts(text.bytes, angles))
+}
+
+fn read_parts(text: [u8], angles: Angles) -> Parts {
+  (is_south, unsigned) = read_direction(text)
+  if angles == :packed and read_packed(is_south, unsigned) is some(parts) { return parts }
+
+  (degrees, after_degrees) = read_part(unsigned, :degrees)
+  if after_degrees.is_empty() {
+    return Parts { is_south, degrees, minutes: Number {}, seconds: Number {} }
+  }
+
+  (minutes, seconds) = read_minutes_and_seconds(after_degrees)
+
+  // This goes by the point and not the fraction, since 45.0000 is a packed latitude too.
+  has_point = split_digits(unsigned).1.starts_with(".")
+  if angles == :packed and has_point { fail Problem.packed_in_parts }
+  Parts { is_south, degrees, minutes, seconds }
+}
+
+fn read_minutes_and_seconds(text: [u8]) -> (Number, Number) {
+  (minutes, after_minutes) = read_part(skip_colon(text), :minutes)
+  if after_minutes.is_empty() { return (minutes, Number {}) }
+
+  (seconds, after_seconds) = read_part(skip_colon(after_minutes), :seconds)
+  if not after_seconds.is_empty() { fail Problem.unreadable }
+  (minutes, seconds)
+}
+
+// Reads DD.MMSS, or returns none unless the text is just a number with decimal places. So a number
+// with a degree mark isn't packed, which lets what `format_decimal` writes read back.
+fn read_packed(is_south: Bool, text: [u8]) -> Parts? {
+  (whole_digits, rest) = split_digits(text)
+  (places, after_places) = split_digits(try rest.strip_prefix("."))
+  if places.is_empty() or after_places.skip(0, blanks) < after_places.size { return none }
+
+  degrees = Number { whole: try whole_digits.parse_digits(10) }
+  minutes = Number { whole: two_places(places, 0) }
+  var seconds = Number { whole: two_places(places, 2) }
+  if places.size > 4 { seconds = with_places(seconds.whole, places[4..]) }
+  Parts { is_south, degrees, minutes, seconds }
+}
+
+// The number that two decimal places spell. A place that's missing is a zero.
+fn two_places(places: [u8], at: Int) -> Int {
+  tens = places.get(at) else '0'
+  ones = places.get(at + 1) else '0'
+  Int(tens - '0') * 10 + Int(ones - '0')
+}
+
+// Returns whether the latitude is south, and the text without its sign or hemisphere.
+fn read_direction(text: [u8]) -> (Bool, [u8]) {
+  first = text.first() else fail Problem.unreadable
+  last = text[text.size - 1]
+  has_sign = first is '+' | '-'
+  has_hemisphere = last is 'N' | 'n' | 'S' | 's'
+  if has_sign and has_hemisphere { fail Problem.two_directions }
+  if has_sign { return (first == '-', text[1..]) }
+  if has_hemisphere { return (last is 'S' | 's', text[..text.size - 1]) }
+  (false, text)
+}
+
+// Reads a number, its mark if it has one, and any blanks. Returns the number and the rest.
+fn read_part(text: [u8], part: Part) -> (Number, [u8]) {
+  (number, rest) = read_number(text)
+  unmarked = rest.strip_prefix(part.mark) else rest.strip_prefix(part.other_mark) else rest
+  (number, unmarked[unmarked.skip(0, blanks)..])
+}
+
+fn skip_colon(text: [u8]) -> [u8] { text.strip_prefix(":") else text }
+
+fn read_number(text: [u8]) -> (Number, [u8]) {
+  claim never panics
+
+  (whole_digits, rest) = split_digits(text)
+  whole = whole_digits.parse_digits(10) else fail Problem.unreadable
+  after_point = rest.strip_prefix(".") else return (Number { whole }, rest)
+
+  (places, after_places) = split_digits(after_point)
+  (with_places(whole, places), after_places)
+}
+
+// The number that has these digits after its point. Fails if there are none.
+fn with_places(whole: Int, places: [u8]) -> Number {
+  kept = places.first_items(fraction_places)
+  value = kept.parse_digits(10) else fail Problem.unreadable
+  proof places_fit(kept)
+  fraction = value * 10.pow(fraction_places - kept.size)
+  has_fraction = value > 0 or places[kept.size..].any(digit => digit != '0')
+  Number { whole, fraction, has_fraction }
+}
+
+fn split_digits(text: [u8]) -> ([u8], [u8]) {
+  end = text.skip(0, digits)
+  (text[..end], text[end..])
+}
