@@ -4,29 +4,35 @@ part of latitude
 const fraction_places = 18
 const fraction_scale = 1_000_000_000_000_000_000
 
-// A typed number. `fraction` is its first 18 decimal places, which is far finer than a step.
-// `has_fraction` looks at all of them, so that nothing just past the pole is taken for the pole.
-data Number { whole: Int = 0, fraction: Int = 0, has_fraction: Bool = false }
+// One part of a latitude. `fraction` is its first 18 decimal places, which is far finer than a
+// step. `has_fraction` looks at all of them, so that nothing just past the pole is taken for the
+// pole.
+data TypedNumber { whole: Int = 0, fraction: Int = 0, has_fraction: Bool = false }
   where whole >= 0 and 0 <= fraction < fraction_scale and (has_fraction or fraction == 0)
 
 // A latitude as it was typed, before its ranges are checked. A part that's left out is zero.
-data Parts { is_south: Bool, degrees: Number, minutes: Number, seconds: Number }
+data TypedLatitude {
+  is_south: Bool,
+  degrees: TypedNumber,
+  minutes: TypedNumber,
+  seconds: TypedNumber,
+}
 
 // The size of the typed angle in steps, times `fraction_scale`.
-spec fn exact_steps(parts: Parts) -> Int {
+spec fn exact_steps(parts: TypedLatitude) -> Int {
   (scaled(parts.degrees) * 3600 + scaled(parts.minutes) * 60 + scaled(parts.seconds)) * 10_000_000
 }
 
-spec fn scaled(number: Number) -> Int { number.whole * fraction_scale + number.fraction }
+spec fn scaled(number: TypedNumber) -> Int { number.whole * fraction_scale + number.fraction }
 
 // A fraction that's too small for `fraction` to hold still counts as more than nothing.
-spec fn upper(number: Number) -> Int {
+spec fn upper(number: TypedNumber) -> Int {
   number.whole * fraction_scale + max(number.fraction, if number.has_fraction { 1 } else { 0 })
 }
 
 // Minutes and seconds are below sixty, the total is within ninety degrees, and nothing but zeros
 // follows a fraction.
-spec fn is_allowed(parts: Parts) -> Bool {
+spec fn is_allowed(parts: TypedLatitude) -> Bool {
   degrees = upper(parts.degrees)
   minutes = upper(parts.minutes)
   seconds = upper(parts.seconds)
@@ -37,7 +43,7 @@ spec fn is_allowed(parts: Parts) -> Bool {
     and (not parts.minutes.has_fraction or seconds == 0)
 }
 
-fn from_parts(parts: Parts) -> Latitude {
+fn from_parts(parts: TypedLatitude) -> Latitude {
   claim never panics
   claim succeeds == is_allowed(parts)
 
@@ -50,7 +56,7 @@ fn from_parts(parts: Parts) -> Latitude {
     if parts.is_south { result <= 0 } else { result >= 0 }
   }
 
-  Parts { is_south, degrees, minutes, seconds } = parts
+  TypedLatitude { is_south, degrees, minutes, seconds } = parts
   if minutes.whole >= 60 { fail Problem.sixty_minutes }
   if seconds.whole >= 60 { fail Problem.sixty_seconds }
 
@@ -70,9 +76,9 @@ fn from_parts(parts: Parts) -> Latitude {
   if is_south { -steps } else { steps }
 }
 
-fn Number.is_zero(self) -> Bool { @whole == 0 and not @has_fraction }
+fn TypedNumber.is_zero(self) -> Bool { @whole == 0 and not @has_fraction }
 
 // Converts this many of a unit to the nearest number of steps.
-fn Number.steps(self, unit: Int) -> Int {
+fn TypedNumber.steps(self, unit: Int) -> Int {
   @whole * unit + Int((i128(@fraction) * unit + fraction_scale / 2) / fraction_scale)
 }

@@ -6,10 +6,10 @@ const blanks = ascii_set(" \t")
 
 // The marks that may follow each part. Seconds can't be mistaken for minutes, as in 45°15", since a
 // mark is only accepted in its own place.
-table Part | mark: Str | other_mark: Str {
-  degrees  | "°"       | "º"
-  minutes  | "'"       | "′"
-  seconds  | "\""      | "\u{2033}"
+table Marks | usual: Str | other: Str {
+  degrees   | "°"        | "º"
+  minutes   | "'"        | "′"
+  seconds   | "\""       | "\u{2033}"
 }
 
 // Reads one number, or degrees and minutes with or without seconds, to the nearest step.
@@ -21,13 +21,13 @@ pub fn parse(text: Str, angles: Angles = :decimal) -> Latitude {
   from_parts(read_parts(text.bytes, angles))
 }
 
-fn read_parts(text: [u8], angles: Angles) -> Parts {
+fn read_parts(text: [u8], angles: Angles) -> TypedLatitude {
   (is_south, unsigned) = read_direction(text)
   if angles == :packed and read_packed(is_south, unsigned) is some(parts) { return parts }
 
   (degrees, after_degrees) = read_part(unsigned, :degrees)
   if after_degrees.is_empty() {
-    return Parts { is_south, degrees, minutes: Number {}, seconds: Number {} }
+    return TypedLatitude { is_south, degrees, minutes: TypedNumber {}, seconds: TypedNumber {} }
   }
 
   (minutes, seconds) = read_minutes_and_seconds(after_degrees)
@@ -35,12 +35,12 @@ fn read_parts(text: [u8], angles: Angles) -> Parts {
   // This goes by the point and not the fraction, since 45.0000 is a packed latitude too.
   has_point = split_digits(unsigned).1.starts_with(".")
   if angles == :packed and has_point { fail Problem.packed_in_parts }
-  Parts { is_south, degrees, minutes, seconds }
+  TypedLatitude { is_south, degrees, minutes, seconds }
 }
 
-fn read_minutes_and_seconds(text: [u8]) -> (Number, Number) {
+fn read_minutes_and_seconds(text: [u8]) -> (TypedNumber, TypedNumber) {
   (minutes, after_minutes) = read_part(skip_colon(text), :minutes)
-  if after_minutes.is_empty() { return (minutes, Number {}) }
+  if after_minutes.is_empty() { return (minutes, TypedNumber {}) }
 
   (seconds, after_seconds) = read_part(skip_colon(after_minutes), :seconds)
   if not after_seconds.is_empty() { fail Problem.unreadable }
@@ -49,16 +49,16 @@ fn read_minutes_and_seconds(text: [u8]) -> (Number, Number) {
 
 // Reads DD.MMSS, or returns none unless the text is just a number with decimal places. So a number
 // with a degree mark isn't packed, which lets what `format_decimal` writes read back.
-fn read_packed(is_south: Bool, text: [u8]) -> Parts? {
+fn read_packed(is_south: Bool, text: [u8]) -> TypedLatitude? {
   (whole_digits, rest) = split_digits(text)
   (places, after_places) = split_digits(try rest.strip_prefix("."))
   if places.is_empty() or after_places.skip(0, blanks) < after_places.size { return none }
 
-  degrees = Number { whole: try whole_digits.parse_digits(10) }
-  minutes = Number { whole: two_places(places, 0) }
-  var seconds = Number { whole: two_places(places, 2) }
+  degrees = TypedNumber { whole: try whole_digits.parse_digits(10) }
+  minutes = TypedNumber { whole: two_places(places, 0) }
+  var seconds = TypedNumber { whole: two_places(places, 2) }
   if places.size > 4 { seconds = with_places(seconds.whole, places[4..]) }
-  Parts { is_south, degrees, minutes, seconds }
+  TypedLatitude { is_south, degrees, minutes, seconds }
 }
 
 // The number that two decimal places spell. A place that's missing is a zero.
@@ -81,33 +81,33 @@ fn read_direction(text: [u8]) -> (Bool, [u8]) {
 }
 
 // Reads a number, its mark if it has one, and any blanks. Returns the number and the rest.
-fn read_part(text: [u8], part: Part) -> (Number, [u8]) {
+fn read_part(text: [u8], marks: Marks) -> (TypedNumber, [u8]) {
   (number, rest) = read_number(text)
-  unmarked = rest.strip_prefix(part.mark) else rest.strip_prefix(part.other_mark) else rest
+  unmarked = rest.strip_prefix(marks.usual) else rest.strip_prefix(marks.other) else rest
   (number, unmarked[unmarked.skip(0, blanks)..])
 }
 
 fn skip_colon(text: [u8]) -> [u8] { text.strip_prefix(":") else text }
 
-fn read_number(text: [u8]) -> (Number, [u8]) {
+fn read_number(text: [u8]) -> (TypedNumber, [u8]) {
   claim never panics
 
   (whole_digits, rest) = split_digits(text)
   whole = whole_digits.parse_digits(10) else fail Problem.unreadable
-  after_point = rest.strip_prefix(".") else return (Number { whole }, rest)
+  after_point = rest.strip_prefix(".") else return (TypedNumber { whole }, rest)
 
   (places, after_places) = split_digits(after_point)
   (with_places(whole, places), after_places)
 }
 
 // The number that has these digits after its point. Fails if there are none.
-fn with_places(whole: Int, places: [u8]) -> Number {
+fn with_places(whole: Int, places: [u8]) -> TypedNumber {
   kept = places.first_items(fraction_places)
   value = kept.parse_digits(10) else fail Problem.unreadable
   proof places_fit(kept)
   fraction = value * 10.pow(fraction_places - kept.size)
   has_fraction = value > 0 or places[kept.size..].any(digit => digit != '0')
-  Number { whole, fraction, has_fraction }
+  TypedNumber { whole, fraction, has_fraction }
 }
 
 fn split_digits(text: [u8]) -> ([u8], [u8]) {

@@ -11,14 +11,14 @@ proof fn digits_split(text: [u8], run: [u8], rest: [u8]) {
   claim split_digits(text).0 == run and split_digits(text).1 == rest
 }
 
-proof fn whole_part_reads(text: [u8], part: Part, whole: Int, width: Int, rest: [u8]) {
+proof fn whole_part_reads(text: [u8], marks: Marks, whole: Int, width: Int, rest: [u8]) {
   require text.size <= 100, 0 <= whole <= 90
-  require text == zero_padded(whole, width) + part.mark.bytes + rest
+  require text == zero_padded(whole, width) + marks.usual.bytes + rest
   require rest.size > 0, '0' <= rest[0] <= '9'
-  claim read_part(text, part).0 == Number { whole } and read_part(text, part).1 == rest
+  claim read_part(text, marks).0 == TypedNumber { whole } and read_part(text, marks).1 == rest
 
   number_reads_back(whole, width)
-  digits_split(text, zero_padded(whole, width), part.mark.bytes + rest)
+  digits_split(text, zero_padded(whole, width), marks.usual.bytes + rest)
 }
 
 proof fn seconds_read(text: [u8], whole: Int, fraction: Int) {
@@ -26,7 +26,7 @@ proof fn seconds_read(text: [u8], whole: Int, fraction: Int) {
   require text == zero_padded(whole, 2) + "." + zero_padded(fraction, 7) + "\""
   claim read_part(text, :seconds).1.size == 0
   claim read_part(text, :seconds).0
-    == Number { whole, fraction: fraction * 100_000_000_000, has_fraction: fraction > 0 }
+    == TypedNumber { whole, fraction: fraction * 100_000_000_000, has_fraction: fraction > 0 }
 
   places = zero_padded(fraction, 7)
   number_reads_back(whole, 2)
@@ -58,11 +58,11 @@ proof fn parts_read(
       + zero_padded(fraction, 7)
       + "\""
       + if is_south { "S" } else { "N" }
-  claim read_parts(text, angles) == Parts {
+  claim read_parts(text, angles) == TypedLatitude {
     is_south,
-    degrees: Number { whole: degrees },
-    minutes: Number { whole: minutes },
-    seconds: Number {
+    degrees: TypedNumber { whole: degrees },
+    minutes: TypedNumber { whole: minutes },
+    seconds: TypedNumber {
       whole: seconds,
       fraction: fraction * 100_000_000_000,
       has_fraction: fraction > 0,
@@ -87,7 +87,7 @@ proof fn decimal_degrees_read(text: [u8], whole: Int, fraction: Int) {
   require text == zero_padded(whole, 1) + "." + zero_padded(fraction, decimal_places) + "°"
   claim read_part(text, :degrees).1.size == 0
   claim read_part(text, :degrees).0
-    == Number { whole, fraction: fraction * 10_000_000, has_fraction: fraction > 0 }
+    == TypedNumber { whole, fraction: fraction * 10_000_000, has_fraction: fraction > 0 }
 
   places = zero_padded(fraction, decimal_places)
   number_reads_back(whole, 1)
@@ -106,11 +106,11 @@ proof fn decimal_parts_read(text: [u8], angles: Angles, is_south: Bool, whole: I
       + "."
       + zero_padded(fraction, decimal_places)
       + "°"
-  claim read_parts(text, angles) == Parts {
+  claim read_parts(text, angles) == TypedLatitude {
     is_south,
-    degrees: Number { whole, fraction: fraction * 10_000_000, has_fraction: fraction > 0 },
-    minutes: Number {},
-    seconds: Number {},
+    degrees: TypedNumber { whole, fraction: fraction * 10_000_000, has_fraction: fraction > 0 },
+    minutes: TypedNumber {},
+    seconds: TypedNumber {},
   }
 
   unsigned = zero_padded(whole, 1) + "." + zero_padded(fraction, decimal_places) + "°"
@@ -129,7 +129,7 @@ proof fn direction_reads(text: [u8], sign: Str, unsigned: [u8], hemisphere: Str)
 }
 
 // The parts are the ones that the digits of DD.MMSS spell.
-spec fn spells(parts: Parts, is_south: Bool, degrees: [u8], places: [u8]) -> Bool {
+spec fn spells(parts: TypedLatitude, is_south: Bool, degrees: [u8], places: [u8]) -> Bool {
   require 0 < places.size <= longest_text
 
   padded = places + "000"
@@ -145,7 +145,7 @@ spec fn spells(parts: Parts, is_south: Bool, degrees: [u8], places: [u8]) -> Boo
     }
 }
 
-spec fn is_whole(number: Number, run: [u8]) -> Bool {
+spec fn is_whole(number: TypedNumber, run: [u8]) -> Bool {
   number.whole == value_of_digits(run, 10) and not number.has_fraction
 }
 
@@ -217,13 +217,13 @@ proof fn spaced_parts_read(text: [u8], is_south: Bool, degrees: [u8], places: [u
   }
 }
 
-proof fn spaced_part_reads(text: [u8], part: Part, run: [u8], rest: [u8]) {
+proof fn spaced_part_reads(text: [u8], marks: Marks, run: [u8], rest: [u8]) {
   require text.size <= longest_text, text == run + " " + rest, is_digits(run)
   require rest.size > 0, '0' <= rest[0] <= '9'
   claim if run.parse_digits(10) is none {
-    read_part(text, part) fails :unreadable
+    read_part(text, marks) fails :unreadable
   } else {
-    is_whole(read_part(text, part).0, run) and read_part(text, part).1 == rest
+    is_whole(read_part(text, marks).0, run) and read_part(text, marks).1 == rest
   }
 }
 
