@@ -13,7 +13,7 @@ fn printed_arc(expansion: Series, place: Latitude) -> F64 {
 
 test "both answers, in full" {
   earth = Series.new(Preset.wgs84.ellipsoid(), 4)
-  expect for_latitude(earth, latitude.parse("45")).text == """
+  expect for_latitude(earth, latitude.parse("45", :decimal)).text == """
     arc 4984944.37797803 m at 45°00'00.0000000"N on WGS 84
       order 4, truncation ≤ 0.0000015 m, rounding ≤ 0.0000032 m
     """
@@ -33,7 +33,7 @@ test "an arc is within its bounds of the truth, however finely the latitude is t
 ) {
   expansion = Series.new(shape.ellipsoid(), order)
   typed = "{whole % 90}.{fraction.zero_pad(15)}"
-  text = for_latitude(expansion, latitude.parse(typed)).text
+  text = for_latitude(expansion, latitude.parse(typed, :decimal)).text
   exact = true_arc(expansion.ellipsoid, typed.to_float() else panic("expected a number"))
   expect (figure(text, "arc ") - exact).abs() <= total_bound(text).meters
 }
@@ -139,8 +139,8 @@ test "a bound in seconds covers its bound in meters, where a meter spans the mos
 
 test "both answers on a grid, in full" {
   clarke = Series.new(Preset.clarke1866.ellipsoid(), 4)
-  illinois = grids.parse("36 40 n, 0.999975, 0 usft")
-  expect for_latitude_on_grid(clarke, illinois, latitude.parse("41 52 55")).text == """
+  illinois = grids.parse("36 40 n, 0.999975, 0 usft", :decimal)
+  expect for_latitude_on_grid(clarke, illinois, latitude.parse("41 52 55", :decimal)).text == """
     northing 1899534.21571527 usft at 41°52'55.0000000"N on Clarke 1866
       grid 36°40'00.0000000"N, 0.999975, 0 usft
       order 4, truncation ≤ 6e-7 usft (1.8e-7 m), rounding ≤ 0.000016 usft (0.0000047 m)
@@ -183,10 +183,10 @@ test "answers on a grid are within their bounds of the truth, for the numbers as
   (origin_text, origin) = nudged(layout.origin, nudges.0)
   (latitude_text, degrees) = nudged(place, nudges.1)
   (scale, start) = (layout.scale.value(), layout.false_northing(sample))
-  chosen = grids.parse("{origin_text}, {scale}, {start} {layout.unit.name}")
+  chosen = grids.parse("{origin_text}, {scale}, {start} {layout.unit.name}", :decimal)
   truth = start + true_offset(sample, origin, scale, degrees) / meters_in(layout.unit)
 
-  forward = for_latitude_on_grid(expansion, chosen, latitude.parse(latitude_text))
+  forward = for_latitude_on_grid(expansion, chosen, latitude.parse(latitude_text, :decimal))
   error = (figure(forward.text, "northing ") - truth).abs()
   expect error <= total_bound(forward.text).own_unit
   expect error * meters_in(layout.unit) <= forward.bounds.truncation + forward.bounds.rounding
@@ -233,7 +233,7 @@ test "the origin's northing is the false northing, even with more digits than an
     ("1e-15", "1e-15", "0.00000000000000100000000000000 m"),
     ("1e15", "-6500000000000000.5 ft", "-6500000000000001 ft"),
   )
-  chosen = grids.parse("{each("0", "49", "90 s")}, 0.9996, {typed}")
+  chosen = grids.parse("{each("0", "49", "90 s")}, 0.9996, {typed}", :decimal)
   expect for_latitude_on_grid(
     Series.new(ellipsoid.parse(axis, "0.3"), 2),
     chosen,
@@ -269,6 +269,9 @@ fn is_rounded_up(shown: F64, bound: F64) -> Bool {
 
 test "on the listed ellipsoids, a grid's rounding bound stays under 0.00001 m" {
   expansion = Series.new(each(Preset.all).ellipsoid(), 4)
-  expect for_latitude_on_grid(expansion, grids.parse("90, 1.1"), -latitude.pole).bounds.rounding
-    < 0.00001
+  expect for_latitude_on_grid(
+    expansion,
+    grids.parse("90, 1.1", :decimal),
+    -latitude.pole,
+  ).bounds.rounding < 0.00001
 }

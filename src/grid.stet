@@ -31,7 +31,7 @@ pub table Problem    | message: Str {
 }
 
 // Reads `ORIGIN, SCALE, FALSE_NORTHING UNIT` in lower case. Parts may be left off from the right.
-pub fn parse(text: Str, angles: Angles = :decimal) -> Grid {
+pub fn parse(text: Str, angles: Angles) -> Grid {
   match text.split(',').map(part => unicode.trim(part)) {
     [origin] => from_parts(origin, "1", "0", angles)
     [origin, scale] => from_parts(origin, scale, "0", angles)

@@ -18,27 +18,29 @@ test "each way of writing a latitude" {
     "45º30'36.000\"",
     "045\t30  36",
   )
-  expect parse(text) == from_dms(45, 30, 36)
+  expect parse(text, :decimal) == from_dms(45, 30, 36)
 }
 
 test "south applies to the whole angle, even with no degrees" {
-  expect parse(each("-0 30 36", "0 30 36 S", "0°30'36\"s", "-0.51")) == -from_dms(0, 30, 36)
+  expect parse(each("-0 30 36", "0 30 36 S", "0°30'36\"s", "-0.51"), :decimal)
+    == -from_dms(0, 30, 36)
 }
 
 test "the poles are accepted, and nothing past them" {
-  expect parse(each("90", "90 0 0", "90.000000000000000000000000")) == from_dms(90, 0, 0)
-  expect parse("90 0 0 S") == -from_dms(90, 0, 0)
+  expect parse(each("90", "90 0 0", "90.000000000000000000000000"), :decimal) == from_dms(90, 0, 0)
+  expect parse("90 0 0 S", :decimal) == -from_dms(90, 0, 0)
   expect parse(
-    each("91", "-90 1", "90 0 1 S", "90 0 0.00000001", "90.000000000000000000000001")
+    each("91", "-90 1", "90 0 1 S", "90 0 0.00000001", "90.000000000000000000000001"),
+    :decimal,
   ) fails :beyond_pole
 }
 
-expect parse("45 60 0") fails :sixty_minutes
-expect parse("45 0 60") fails :sixty_seconds
-expect parse("45 0 60.0") fails :sixty_seconds
-expect parse("45.5 30") fails :inner_fraction
-expect parse("45 30.5 1") fails :inner_fraction
-expect parse("-45 S") fails :two_directions
+expect parse("45 60 0", :decimal) fails :sixty_minutes
+expect parse("45 0 60", :decimal) fails :sixty_seconds
+expect parse("45 0 60.0", :decimal) fails :sixty_seconds
+expect parse("45.5 30", :decimal) fails :inner_fraction
+expect parse("45 30.5 1", :decimal) fails :inner_fraction
+expect parse("-45 S", :decimal) fails :two_directions
 
 test "text that isn't a latitude" {
   text = each(
@@ -63,11 +65,11 @@ test "text that isn't a latitude" {
 }
 
 test "extra places round to the nearest step" {
-  expect parse("0 0 0.00000004999") == 0
-  expect parse("0 0 0.00000005") == 1
-  expect parse("-0 0 0.00000005") == -1
-  expect parse("89 59 59.99999999999999999999999") == from_dms(90, 0, 0)
-  expect parse("0.333333333333333333333333") == from_dms(0, 20, 0)
+  expect parse("0 0 0.00000004999", :decimal) == 0
+  expect parse("0 0 0.00000005", :decimal) == 1
+  expect parse("-0 0 0.00000005", :decimal) == -1
+  expect parse("89 59 59.99999999999999999999999", :decimal) == from_dms(90, 0, 0)
+  expect parse("0.333333333333333333333333", :decimal) == from_dms(0, 20, 0)
 }
 
 test "whole parts are accepted just when the spec allows" {
@@ -76,7 +78,7 @@ test "whole parts are accepted just when the spec allows" {
   seconds = each(0, 1, 59, 60)
   total = from_dms(degrees, minutes, seconds)
   is_valid = minutes < 60 and seconds < 60 and total <= from_dms(90, 0, 0)
-  parsed: Int? = parse("{degrees} {minutes} {seconds}") catch _ { none }
+  parsed: Int? = parse("{degrees} {minutes} {seconds}", :decimal) catch _ { none }
   expect parsed == if is_valid { total } else { none }
 }
 
@@ -127,7 +129,7 @@ test "typed text is accepted just when the spec allows, as the angle that it spe
 
   is_valid = minutes < 60 and seconds < 60 and steps <= scale * from_dms(90, 0, 0)
   nearest = direction.sign * Int((2 * steps + scale) / (2 * scale))
-  parsed: Int? = parse(text + direction.suffix) catch _ { none }
+  parsed: Int? = parse(text + direction.suffix, :decimal) catch _ { none }
   expect parsed == if is_valid { nearest } else { none }
   if count > 1 { expect outcome(text, :packed) == outcome(text, :decimal) }
 }

@@ -5,8 +5,8 @@ import ./series { Order }
 
 test "a northing matches one that was integrated to 40 digits" {
   airy = Series.new(Preset.airy.ellipsoid(), 8)
-  national = grids.parse("49 n, 0.9996012717, -100000 m")
-  place = latitude.parse("52 39 27.2531")
+  national = grids.parse("49 n, 0.9996012717, -100000 m", :decimal)
+  place = latitude.parse("52 39 27.2531", :decimal)
   expect at(airy, national, place).to_fixed(7) == "306688.2959505"
   expect latitude_at(airy, national, exact_number("306688.29595054")) == place
 }
@@ -57,5 +57,9 @@ fn from_meters(chosen: Grid, offset: F64) -> exact.Number {
 test "a northing that's too far for an F64 is refused" {
   earth = Series.new(Preset.wgs84.ellipsoid(), 4)
   far = exact_number(each("1.7e308", "-1.7e308"))
-  expect latitude_at(earth, grids.parse("0, 0.9"), each(far, far.add(far))) fails BeyondPole { .. }
+  expect latitude_at(
+    earth,
+    grids.parse("0, 0.9", :decimal),
+    each(far, far.add(far)),
+  ) fails BeyondPole { .. }
 }

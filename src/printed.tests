@@ -17,7 +17,9 @@ pub fn figure(text: Str, label: Str) -> F64 {
 }
 
 // The latitude that an answer found, from its degrees, minutes and seconds.
-pub fn found_latitude(text: Str) -> Latitude { latitude.parse(word_after(text, "latitude ")) }
+pub fn found_latitude(text: Str) -> Latitude {
+  latitude.parse(word_after(text, "latitude "), :decimal)
+}
 
 // The same latitude, from the decimal degrees that follow them in parentheses.
 pub fn found_degrees(text: Str) -> F64 { figure(text, "(") }

@@ -68,7 +68,7 @@ pub fn Layout.typed(self, shape: Ellipsoid) -> Text {
 }
 
 pub fn Layout.grid(self, shape: Ellipsoid) -> Grid {
-  grid.parse(@typed(shape)) catch _ { panic("a sample is invalid") }
+  grid.parse(@typed(shape), :decimal) catch _ { panic("a sample is invalid") }
 }
 
 pub fn exact_number(text: Str) -> exact.Number { exact.parse(text) else panic("expected a number") }

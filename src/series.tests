@@ -5,13 +5,13 @@ import ./samples { Place, Shape, to_degrees, true_arc }
 test "the arc matches values that were integrated to 40 digits" {
   earth = Series.new(Preset.wgs84.ellipsoid(), 8)
   expect earth.arc(0) == 0.0
-  expect (earth.arc(latitude.parse("1")) - 110574.3885577988).abs() < 1e-8
-  expect (earth.arc(latitude.parse("45")) - 4984944.3779777435).abs() < 1e-8
-  expect (earth.arc(latitude.parse("-90")) + 10001965.729312723).abs() < 1e-8
+  expect (earth.arc(latitude.parse("1", :decimal)) - 110574.3885577988).abs() < 1e-8
+  expect (earth.arc(latitude.parse("45", :decimal)) - 4984944.3779777435).abs() < 1e-8
+  expect (earth.arc(latitude.parse("-90", :decimal)) + 10001965.729312723).abs() < 1e-8
 
   flat = Series.new(ellipsoid.parse("1000000", "0.49"), 50)
-  expect (flat.arc(latitude.parse("30")) - 151449.83202316695).abs() < 1e-8
-  expect (flat.arc(latitude.parse("90")) - 1217383.225154265).abs() < 1e-8
+  expect (flat.arc(latitude.parse("30", :decimal)) - 151449.83202316695).abs() < 1e-8
+  expect (flat.arc(latitude.parse("90", :decimal)) - 1217383.225154265).abs() < 1e-8
 }
 
 test "order 2 is Bessel's formula as far as n²" {

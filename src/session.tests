@@ -244,7 +244,7 @@ fn is_northing(text: Str, truth: F64, unit: Str) -> Bool {
 
 // The same for a latitude, in seconds of arc.
 fn is_latitude(text: Str, truth: Str) -> Bool {
-  steps = found_latitude(text) - latitude.parse(truth)
+  steps = found_latitude(text) - latitude.parse(truth, :decimal)
   F64(steps.abs()) / 1e7 <= total_bound(text).own_unit
 }
 

@@ -13,7 +13,7 @@ table Marks | usual: Str | other: Str {
 }
 
 // Reads one number, or degrees and minutes with or without seconds, to the nearest step.
-pub fn parse(text: Str, angles: Angles = :decimal) -> Latitude {
+pub fn parse(text: Str, angles: Angles) -> Latitude {
   claim never panics
   claim terminates
   claim succeeds == (read_parts(text.bytes, angles) returns parts and is_allowed(parts))
