@@ -23,18 +23,20 @@ pub fn parse(text: Str, angles: Angles) -> Latitude {
 
 fn read_parts(text: [u8], angles: Angles) -> TypedLatitude {
   (is_south, unsigned) = read_direction(text)
-  if angles == :packed and read_packed(is_south, unsigned) is some(parts) { return parts }
+  match angles {
+    :decimal => read_unpacked(is_south, unsigned)
+    :packed => read_packed(is_south, unsigned)
+  }
+}
 
-  (degrees, after_degrees) = read_part(unsigned, :degrees)
+// Reads degrees, and any minutes and seconds that follow them as numbers of their own.
+fn read_unpacked(is_south: Bool, text: [u8]) -> TypedLatitude {
+  (degrees, after_degrees) = read_part(text, :degrees)
   if after_degrees.is_empty() {
     return TypedLatitude { is_south, degrees, minutes: TypedNumber {}, seconds: TypedNumber {} }
   }
 
   (minutes, seconds) = read_minutes_and_seconds(after_degrees)
-
-  // This goes by the point and not the fraction, since 45.0000 is a packed latitude too.
-  has_point = split_digits(unsigned).1.starts_with(".")
-  if angles == :packed and has_point { fail Problem.packed_in_parts }
   TypedLatitude { is_south, degrees, minutes, seconds }
 }
 
@@ -47,14 +49,25 @@ fn read_minutes_and_seconds(text: [u8]) -> (TypedNumber, TypedNumber) {
   (minutes, seconds)
 }
 
-// Reads DD.MMSS, or returns none unless the text is just a number with decimal places. So a number
-// with a degree mark isn't packed, which lets what `format_decimal` writes read back.
-fn read_packed(is_south: Bool, text: [u8]) -> TypedLatitude? {
+// Reads a latitude while angles are packed, which only matters if its degrees have a point. That
+// goes by the point and not the fraction, since 45.0000 is a packed latitude too.
+fn read_packed(is_south: Bool, text: [u8]) -> TypedLatitude {
   (whole_digits, rest) = split_digits(text)
-  (places, after_places) = split_digits(try rest.strip_prefix("."))
-  if places.is_empty() or after_places.skip(0, blanks) < after_places.size { return none }
+  after_point = rest.strip_prefix(".") else return read_unpacked(is_south, text)
+  (places, after_places) = split_digits(after_point)
+  if places.is_empty() { fail Problem.unreadable }
+  if skip_blanks(after_places).is_empty() { return unpack(is_south, whole_digits, places) }
 
-  degrees = TypedNumber { whole: try whole_digits.parse_digits(10) }
+  // A degree mark keeps the number in decimal degrees, so that what `format_decimal` writes reads
+  // back. Another part is refused, but text that's no latitude at all is refused for that first.
+  typed = read_unpacked(is_south, text)
+  if not skip_mark(after_places, :degrees).is_empty() { fail Problem.packed_in_parts }
+  typed
+}
+
+// The parts that the digits of DD.MMSS spell.
+fn unpack(is_south: Bool, whole_digits: [u8], places: [u8]) -> TypedLatitude {
+  degrees = TypedNumber { whole: whole_digits.parse_digits(10) else fail Problem.unreadable }
   minutes = TypedNumber { whole: two_places(places, 0) }
   var seconds = TypedNumber { whole: two_places(places, 2) }
   if places.size > 4 { seconds = with_places(seconds.whole, places[4..]) }
@@ -83,9 +96,15 @@ fn read_direction(text: [u8]) -> (Bool, [u8]) {
 // Reads a number, its mark if it has one, and any blanks. Returns the number and the rest.
 fn read_part(text: [u8], marks: Marks) -> (TypedNumber, [u8]) {
   (number, rest) = read_number(text)
-  unmarked = rest.strip_prefix(marks.usual) else rest.strip_prefix(marks.other) else rest
-  (number, unmarked[unmarked.skip(0, blanks)..])
+  (number, skip_mark(rest, marks))
 }
+
+// Skips a part's mark if it's there, and any blanks after it.
+fn skip_mark(text: [u8], marks: Marks) -> [u8] {
+  skip_blanks(text.strip_prefix(marks.usual) else text.strip_prefix(marks.other) else text)
+}
+
+fn skip_blanks(text: [u8]) -> [u8] { text[text.skip(0, blanks)..] }
 
 fn skip_colon(text: [u8]) -> [u8] { text.strip_prefix(":") else text }
 

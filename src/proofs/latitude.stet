@@ -165,12 +165,11 @@ proof fn packed_parts_read(text: [u8], is_south: Bool, degrees: [u8], places: [u
 proof fn packed_digits_read(text: [u8], is_south: Bool, degrees: [u8], places: [u8], gap: [u8]) {
   require text.size <= longest_text, text == degrees + "." + places + gap
   require is_digits(degrees), is_digits(places), is_blanks(gap)
-  claim read_packed(is_south, text) returns found
-    and if found is some(parts) {
-      degrees.parse_digits(10) is not none and spells(parts, is_south, degrees, places)
-    } else {
-      degrees.parse_digits(10) is none
-    }
+  claim if degrees.parse_digits(10) is none {
+    read_packed(is_south, text) fails :unreadable
+  } else {
+    read_packed(is_south, text) returns parts and spells(parts, is_south, degrees, places)
+  }
 
   prove split_digits(text).1[1..] == places + gap
 
