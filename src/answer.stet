@@ -1,4 +1,5 @@
 // Words the answers to each query, and the settings, each with its order and its bounds.
+import ./bounds { Bounds, round_up }
 import ./ellipsoid { Ellipsoid }
 import ./exact
 import ./grid { Grid, Unit }
@@ -6,32 +7,6 @@ import ./inverse
 import ./latitude { Angles, Latitude }
 import ./northing
 import ./series { Series }
-
-// Bounds in meters, rounded up to the figures that are shown.
-pub data Bounds { truncation: F64, rounding: F64 }
-
-pub fn Bounds.at(series: Series, place: Latitude) -> Bounds {
-  Bounds {
-    truncation: round_up(series.truncation_bound(place)),
-    rounding: round_up(series.rounding_bound()),
-  }
-}
-
-// The bounds at a place on a grid. `scale` is the grid's for a northing, and 1 for a latitude.
-pub fn Bounds.on_grid(series: Series, grid: Grid, place: Latitude, scale: F64) -> Bounds {
-  Bounds {
-    truncation: round_up(series.truncation_bound_between(grid.origin, place) * scale),
-    rounding: round_up(northing.rounding_bound(series) * scale),
-  }
-}
-
-// The greatest bounds that any query could show. On a grid they're at the pole that's further from
-// the origin, and are a northing's if the scale is over 1, and otherwise a latitude's.
-pub fn Bounds.greatest(series: Series, grid: Grid?) -> Bounds {
-  chosen = grid else return Bounds.at(series, latitude.pole)
-  far_pole = if chosen.origin < 0 { latitude.pole } else { -latitude.pole }
-  Bounds.on_grid(series, chosen, far_pole, max(chosen.scale, 1.0))
-}
 
 // A tolerance is judged by `bounds`, so each function that makes an Answer claims that they're the
 // ones in its text.
@@ -104,7 +79,7 @@ pub fn for_distance(series: Series, distance: F64) -> Answer {
 }
 
 pub fn for_latitude_on_grid(series: Series, grid: Grid, place: Latitude) -> Answer {
-  claim identical(result.bounds, Bounds.on_grid(series, grid, place, grid.scale))
+  claim identical(result.bounds, Bounds.of_northing(series, grid, place))
   claim names_grid_settings(result.text, series, grid)
   claim result.text.starts_with(
     "northing {format_northing(northing.at(series, grid, place), series.ellipsoid, grid.unit)} at {latitude.format(place)} "
@@ -116,7 +91,7 @@ pub fn for_latitude_on_grid(series: Series, grid: Grid, place: Latitude) -> Answ
   )
 
   length = format_northing(northing.at(series, grid, place), series.ellipsoid, grid.unit)
-  bounds = Bounds.on_grid(series, grid, place, grid.scale)
+  bounds = Bounds.of_northing(series, grid, place)
   truncation = format_northing_bound(bounds.truncation, grid.unit)
   rounding = format_northing_bound(bounds.rounding, grid.unit)
   text = """
@@ -136,7 +111,7 @@ pub fn for_northing(series: Series, grid: Grid, length: exact.Number) -> Answer 
 
   claim if succeeds {
     northing.latitude_at(series, grid, length) returns found
-      and identical(result.bounds, Bounds.on_grid(series, grid, found, 1.0))
+      and identical(result.bounds, Bounds.of_grid_latitude(series, grid, found))
       and result.text.starts_with(
         "latitude {latitude.format(found)} ({latitude.format_decimal(found)}) "
       )
@@ -152,7 +127,7 @@ pub fn for_northing(series: Series, grid: Grid, length: exact.Number) -> Answer 
 
   place = northing.latitude_at(series, grid, length)
   angle = "{latitude.format(place)} ({latitude.format_decimal(place)})"
-  bounds = Bounds.on_grid(series, grid, place, 1.0)
+  bounds = Bounds.of_grid_latitude(series, grid, place)
   truncation = format_angle_bound(bounds.truncation, series.ellipsoid)
   rounding = format_angle_bound(bounds.rounding, series.ellipsoid)
   text = """
@@ -220,16 +195,4 @@ fn format_angle_bound(meters: F64, shape: Ellipsoid) -> Text {
 
   seconds = (meters / shape.min_radius()).to_degrees() * 3600.0
   "{round_up(seconds)}\" ({in_meters(meters)})"
-}
-
-// Rounds up to two significant digits, so that a bound is still a bound when it's shown.
-fn round_up(bound: F64) -> F64 {
-  (all_digits, last_place) = bound.decimal_digits() else panic("a bound is finite")
-  var digits = all_digits, exponent = last_place
-  while digits >= 100 {
-    digits = digits.ceil_div(10)
-    exponent += 1
-  }
-
-  F64.from_decimal(digits, exponent)
 }

@@ -1,6 +1,7 @@
 // The calculator's commands, and the settings that they change. It uses no ports.
 import unicode
 import ./answer { Answer, in_meters }
+import ./bounds { Bounds }
 import ./ellipsoid { Ellipsoid, Preset }
 import ./exact
 import ./grid { Grid }
@@ -280,7 +281,7 @@ fn Session.raise_order(edit self) -> Text {
 
   limit = @tolerance else refuse("set a tolerance first, as in: tolerance 0.001")
   order = tolerance.lowest_order(@series.ellipsoid, @grid, @series.order, limit) else {
-    best = tolerance.worst_bounds(@series.ellipsoid, @grid, max_order).truncation
+    best = Bounds.greatest(Series.new(@series.ellipsoid, max_order), @grid).truncation
     refuse("no order meets that tolerance; the highest, {max_order}, has a bound of {best} m")
   }
 

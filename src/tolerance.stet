@@ -1,6 +1,6 @@
 // The error that a user can accept, and the order that it takes to meet it.
 import big
-import ./answer { Bounds }
+import ./bounds { Bounds }
 import ./ellipsoid { Ellipsoid }
 import ./grid { Grid }
 import ./series { Order, Series, max_order }
@@ -46,11 +46,6 @@ fn exactly(length: F64) -> big.Integer {
   big.Integer.from_int(10).pow(exponent + finest_place).mul_int(digits)
 }
 
-// The bounds that hold for every query.
-pub fn worst_bounds(shape: Ellipsoid, grid: Grid?, order: Order) -> Bounds {
-  Bounds.greatest(Series.new(shape, order), grid)
-}
-
 // Returns the first order, starting at `from`, whose truncation meets the tolerance everywhere.
 // One order has to serve the whole meridian, or an arc could shrink where the order changes.
 pub fn lowest_order(shape: Ellipsoid, grid: Grid?, from: Order, limit: Tolerance) -> Order? {
@@ -70,5 +65,5 @@ fn is_enough(shape: Ellipsoid, grid: Grid?, order: Order, limit: Tolerance) -> B
   // It goes by the bound that a reply to a setting shows.
   claim result == (Bounds.greatest(Series.new(shape, order), grid).truncation <= limit)
 
-  worst_bounds(shape, grid, order).truncation <= limit
+  Bounds.greatest(Series.new(shape, order), grid).truncation <= limit
 }
