@@ -37,14 +37,8 @@ pub fn for_latitude(series: Series, place: Latitude) -> Answer {
   )
 
   arc = format_length(series.arc(place), series.ellipsoid)
-  bounds = Bounds.at(series, place)
-  truncation = in_meters(bounds.truncation)
-  rounding = in_meters(bounds.rounding)
-  text = """
-    arc {arc} m at {latitude.format(place)} on {series.ellipsoid.name}
-      order {series.order}, truncation ≤ {truncation}, rounding ≤ {rounding}
-    """
-  Answer { text, bounds }
+  headline = "arc {arc} m at {latitude.format(place)}"
+  lay_out(headline, series, none, Bounds.at(series, place), :length(:m))
 }
 
 pub fn for_distance(series: Series, distance: F64) -> Answer {
@@ -67,15 +61,7 @@ pub fn for_distance(series: Series, distance: F64) -> Answer {
   }
 
   place = inverse.latitude_at(series, distance)
-  angle = "{latitude.format(place)} ({latitude.format_decimal(place)})"
-  bounds = Bounds.at(series, place)
-  truncation = format_angle_bound(bounds.truncation, series.ellipsoid)
-  rounding = format_angle_bound(bounds.rounding, series.ellipsoid)
-  text = """
-    latitude {angle} at {distance} m on {series.ellipsoid.name}
-      order {series.order}, truncation ≤ {truncation}, rounding ≤ {rounding}
-    """
-  Answer { text, bounds }
+  for_found_latitude(place, in_meters(distance), series, none, Bounds.at(series, place))
 }
 
 pub fn for_latitude_on_grid(series: Series, grid: Grid, place: Latitude) -> Answer {
@@ -86,20 +72,13 @@ pub fn for_latitude_on_grid(series: Series, grid: Grid, place: Latitude) -> Answ
   )
   claim ends_with_bounds(
     result.text,
-    format_northing_bound(result.bounds.truncation, grid.unit),
-    format_northing_bound(result.bounds.rounding, grid.unit),
+    format_length_bound(result.bounds.truncation, grid.unit),
+    format_length_bound(result.bounds.rounding, grid.unit),
   )
 
   length = format_northing(northing.at(series, grid, place), series.ellipsoid, grid.unit)
-  bounds = Bounds.of_northing(series, grid, place)
-  truncation = format_northing_bound(bounds.truncation, grid.unit)
-  rounding = format_northing_bound(bounds.rounding, grid.unit)
-  text = """
-    northing {length} at {latitude.format(place)} on {series.ellipsoid.name}
-      {grid.command()}
-      order {series.order}, truncation ≤ {truncation}, rounding ≤ {rounding}
-    """
-  Answer { text, bounds }
+  headline = "northing {length} at {latitude.format(place)}"
+  lay_out(headline, series, grid, Bounds.of_northing(series, grid, place), :length(grid.unit))
 }
 
 pub fn for_northing(series: Series, grid: Grid, length: exact.Number) -> Answer {
@@ -126,15 +105,44 @@ pub fn for_northing(series: Series, grid: Grid, length: exact.Number) -> Answer 
   }
 
   place = northing.latitude_at(series, grid, length)
-  angle = "{latitude.format(place)} ({latitude.format_decimal(place)})"
   bounds = Bounds.of_grid_latitude(series, grid, place)
-  truncation = format_angle_bound(bounds.truncation, series.ellipsoid)
-  rounding = format_angle_bound(bounds.rounding, series.ellipsoid)
-  text = """
-    latitude {angle} at northing {length} {grid.unit.name} on {series.ellipsoid.name}
-      {grid.command()}
-      order {series.order}, truncation ≤ {truncation}, rounding ≤ {rounding}
-    """
+  for_found_latitude(place, "northing {length} {grid.unit.name}", series, grid, bounds)
+}
+
+// The answer that a place is the one at `query`, which is a distance or a northing.
+fn for_found_latitude(
+  place: Latitude,
+  query: Str,
+  series: Series,
+  grid: Grid?,
+  bounds: Bounds,
+) -> Answer {
+  headline = "latitude {latitude.format(place)} ({latitude.format_decimal(place)}) at {query}"
+  lay_out(headline, series, grid, bounds, :angle)
+}
+
+// What an answer gives, which decides the unit of its bounds.
+type Quantity = length(Unit) | angle
+
+// Most answers fit in this. Growing the text a piece at a time slows a piped run by a few percent.
+const usual_answer_bytes = 256
+
+// The layout of every query's answer: the headline and the ellipsoid, the grid if the answer rests
+// on one, and then the order and the bounds.
+inline fn lay_out(
+  headline: Str,
+  series: Series,
+  grid: Grid?,
+  bounds: Bounds,
+  quantity: Quantity,
+) -> Answer {
+  truncation = format_bound(bounds.truncation, quantity, series.ellipsoid)
+  rounding = format_bound(bounds.rounding, quantity, series.ellipsoid)
+  var text = ""
+  text.reserve(usual_answer_bytes)
+  text.add("{headline} on {series.ellipsoid.name}")
+  if grid is some(chosen) { text.add("\n  {chosen.command()}") }
+  text.add("\n  order {series.order}, truncation ≤ {truncation}, rounding ≤ {rounding}")
   Answer { text, bounds }
 }
 
@@ -182,7 +190,14 @@ fn places_shown(shape: Ellipsoid) -> Int {
   max(14 - magnitude, 0)
 }
 
-fn format_northing_bound(meters: F64, unit: Unit) -> Text {
+fn format_bound(meters: F64, quantity: Quantity, shape: Ellipsoid) -> Text {
+  match quantity {
+    :length(unit) => format_length_bound(meters, unit)
+    :angle => format_angle_bound(meters, shape)
+  }
+}
+
+fn format_length_bound(meters: F64, unit: Unit) -> Text {
   claim result == in_meters(meters) or result.ends_with(" ({in_meters(meters)})")
 
   if unit == :m { return in_meters(meters) }

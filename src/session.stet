@@ -295,7 +295,7 @@ pub fn Session.summary(self) -> Text {
 }
 
 // Adds a line on how the answer compares with the tolerance, if one is set.
-fn Session.with_verdict(self, found: Answer) -> Text {
+fn Session.with_verdict(self, take found: Answer) -> Text {
   claim @tells_truly(result, found)
 
   limit = @tolerance else return found.text
