@@ -69,10 +69,19 @@ pub fn Preset.ellipsoid(self) -> Ellipsoid {
   Ellipsoid.new(@title, @axis, 1.0 / @inverse_flattening) catch _ { panic("a preset is invalid") }
 }
 
+// The widths of the columns in the menu and in the list.
+const name_width = 15
+const title_width = 21
+
 // The short name and the full one, in columns.
-pub fn Preset.names(self) -> Text { "{@name.pad_end(15)}{@title}" }
+pub fn Preset.names(self) -> Text { "{@name.pad_end(name_width)}{@title}" }
 
 pub fn Preset.numbers(self) -> Text { "a = {@axis} m, f = 1/{@inverse_flattening}" }
+
+// Returns a row of names and numbers for each preset, in the order of `Preset.all`.
+pub fn preset_rows() -> List<Text> {
+  Preset.all.map(preset => "{preset.names().pad_end(name_width + title_width)}{preset.numbers()}")
+}
 
 // The third flattening n = (a - b) / (a + b), which is below 1/3.
 pub fn Ellipsoid.third_flattening(self) -> F64 { @flattening / (2.0 - @flattening) }

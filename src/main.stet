@@ -3,6 +3,7 @@ import cli
 import io
 import system
 import terminal
+import ./ellipsoid
 import ./interactive
 import ./session { Session }
 
@@ -34,7 +35,7 @@ fn run_lines() -> u8 {
     match reply {
       :nothing => {}
       :text(text) => Console.print(text)
-      :choose_ellipsoid => Console.print(session.preset_rows().join("\n"))
+      :choose_ellipsoid => Console.print(ellipsoid.preset_rows().join("\n"))
       :quit => break
     }
   }

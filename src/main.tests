@@ -18,7 +18,7 @@ test "piped lines are answered, up to quit" with scenarios {
       == CommandResult { stdout: arc_at_45.repeat(2) }
     expect run_command("", input: "45\nquit\n46\n") == CommandResult { stdout: arc_at_45 }
     expect run_command("", input: "ellipsoid\n").stdout.lines()
-      == session.preset_rows().map(row => row[..])
+      == ellipsoid.preset_rows().map(row => row[..])
     expect run_command("", input: "ellipsoid\n").stdout
       .contains("\nairy           Airy 1830            a = 6377563.396 m, f = 1/299.3249646\n")
   })

@@ -361,11 +361,6 @@ fn Session.answer_northing(self, text: Str, unit: Str?) -> Text {
   @with_verdict(found)
 }
 
-// Returns a row for each preset, in the order of `Preset.all`.
-pub fn preset_rows() -> List<Text> {
-  Preset.all.map(preset => "{preset.names().pad_end(36)}{preset.numbers()}")
-}
-
 fn read_preset(name: Str) -> Preset {
   Preset.from_name(name)
     else refuse("expected an ellipsoid's short name, or an axis and a flattening; try ellipsoid")

@@ -80,7 +80,7 @@ test "at a low order, a distance is answered up to just past the true pole" {
 
 test "every preset can be chosen by the name in its row" {
   index = each(0..Preset.all.size)
-  name = preset_rows()[index].cut(' ').0
+  name = ellipsoid.preset_rows()[index].cut(' ').0
   expect Session.new().ask("ellipsoid {name}").starts_with(Preset.all[index].title)
 }
 
