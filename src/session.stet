@@ -187,7 +187,8 @@ pub fn Session.run(edit self, line: Str) -> Reply {
     ["ellipsoid", name] => :text(@use_ellipsoid(read_preset(name).ellipsoid()))
     ["ellipsoid", axis, flattening] => :text(@use_ellipsoid(read_ellipsoid(axis, flattening)))
     ["order", order] => :text(@use_order(read_order(order)))
-    ["tolerance", meters] | ["tolerance", meters, "m"] => :text(@use_tolerance(meters))
+    ["tolerance", meters] | ["tolerance", meters, "m"] =>
+      :text(@use_tolerance(read_tolerance(meters)))
     ["raise"] => :text(@raise_order())
     ["grid"] => :text(@summary())
     ["grid", "off"] => :text(@use_grid(none))
@@ -248,15 +249,11 @@ fn Session.use_order(edit self, order: Order) -> Text {
   @summary()
 }
 
-fn Session.use_tolerance(edit self, text: Str) -> Text {
-  claim succeeds == (text.to_float() is some(typed) and typed > 0.0)
-  claim if succeeds {
-    text.to_float() is some(typed) and @tolerance is some(limit) and limit == typed
-  }
+fn Session.use_tolerance(edit self, limit: Tolerance) -> Text {
+  claim identical(self, Session { ..old self, tolerance: limit })
+  claim @tells_truly(result, answer.for_settings(@series, @grid, @angles))
 
-  claim identical(@series, old @series)
-
-  @tolerance = tolerance.parse(text) else refuse("a tolerance must be a positive number of meters")
+  @tolerance = limit
   @summary()
 }
 
@@ -389,6 +386,13 @@ fn read_order(text: Str) -> Order {
 
   if text.to_int() is some(number) and Order.of(number) is some(order) { return order }
   refuse("the order must be a whole number from {min_order} to {max_order}")
+}
+
+fn read_tolerance(text: Str) -> Tolerance {
+  claim succeeds == (text.to_float() is some(typed) and typed > 0.0)
+  claim if succeeds { text.to_float() == result }
+
+  tolerance.parse(text) else refuse("a tolerance must be a positive number of meters")
 }
 
 fn refuse(message: Str) -> never { fail Refusal { message } }
