@@ -63,6 +63,11 @@ pub spec fn Session.tells_truly(self, text: Str, found: Answer) -> Bool {
   }
 }
 
+// The text is the reply to a setting, which gives the settings as they stand, with a true verdict.
+pub spec fn Session.is_settings_reply(self, text: Str) -> Bool {
+  @tells_truly(text, answer.for_settings(@series, @grid, @angles))
+}
+
 // A latitude is answered with its northing if there's a grid, and otherwise with its arc.
 fn Session.for_latitude(self, place: Latitude) -> Answer {
   claim identical(
@@ -85,10 +90,12 @@ pub spec fn starts_with_word(line: Str, word: Str) -> Bool {
 }
 
 pub fn Session.run(edit self, line: Str) -> Reply {
+  spec words = tidied(line).word_list()
+
   // All text but the help is an answer by the current settings, with a true verdict.
   claim if succeeds and result is :text(text) {
     text == help
-      or @tells_truly(text, answer.for_settings(@series, @grid, @angles))
+      or @is_settings_reply(text)
       or (any place: Latitude { @tells_truly(text, @for_latitude(place)) })
       or (any meters: F64 {
         answer.for_distance(@series, meters) returns found and @tells_truly(text, found)
@@ -101,10 +108,10 @@ pub fn Session.run(edit self, line: Str) -> Reply {
   }
 
   // Only a blank line is passed over.
-  claim (succeeds and result is :nothing) == tidied(line).word_list().is_empty()
+  claim (succeeds and result is :nothing) == words.is_empty()
 
   // A query is answered for the number that was typed, and is only refused if that's invalid.
-  claim if tidied(line).word_list() is [first, ..] and first[0] is '0'..='9' | '+' | '-' {
+  claim if words is [first, ..] and first[0] is '0'..='9' | '+' | '-' {
     if latitude.parse(tidied(line), @angles) returns place {
       succeeds and result is :text(text) and @tells_truly(text, @for_latitude(place))
     } else {
@@ -112,7 +119,7 @@ pub fn Session.run(edit self, line: Str) -> Reply {
     }
   }
 
-  claim if tidied(line).word_list() is ["distance", meters] | ["distance", meters, "m"] {
+  claim if words is ["distance", meters] | ["distance", meters, "m"] {
     if meters.to_float() is some(typed) and inverse.is_on_meridian(@series, typed) {
       succeeds
         and result is :text(text)
@@ -123,9 +130,9 @@ pub fn Session.run(edit self, line: Str) -> Reply {
     }
   }
 
-  claim if tidied(line).word_list() is ["northing", length] | ["northing", length, _] {
+  claim if words is ["northing", length] | ["northing", length, _] {
     if @grid is some(chosen)
-        and (tidied(line).word_list() is [_, _] or tidied(line).word_list()[2] == chosen.unit.name)
+        and (words is [_, _] or words[2] == chosen.unit.name)
         and exact.parse(length) is some(typed)
         and answer.for_northing(@series, chosen, typed) returns found {
       succeeds and result is :text(text) and @tells_truly(text, found)
@@ -136,7 +143,7 @@ pub fn Session.run(edit self, line: Str) -> Reply {
 
   // A setting that's accepted takes the value that was typed.
   claim if succeeds {
-    match tidied(line).word_list() {
+    match words {
       ["order", order] => order.to_int() == @series.order
       ["tolerance", meters] | ["tolerance", meters, "m"] =>
         meters.to_float() is some(typed) and @tolerance is some(limit) and limit == typed
@@ -154,15 +161,13 @@ pub fn Session.run(edit self, line: Str) -> Reply {
   // Every setting gets the same reply, which gives the settings as they then stand.
   claim if succeeds
       and result is :text(text)
-      and tidied(line).word_list() is [first, ..]
+      and words is [first, ..]
       and first is "ellipsoid" | "order" | "tolerance" | "raise" | "grid" | "angles" {
-    @tells_truly(text, answer.for_settings(@series, @grid, @angles))
+    @is_settings_reply(text)
   }
 
   // Either way to read angles can always be chosen, and anything else is refused.
-  claim if tidied(line).word_list() is ["angles", ..] {
-    succeeds == (tidied(line).word_list() is [_, "packed"] | [_, "decimal"])
-  }
+  claim if words is ["angles", ..] { succeeds == (words is [_, "packed"] | [_, "decimal"]) }
 
   // A line that's refused changes no setting.
   claim if fails { identical(self, old self) }
@@ -207,7 +212,7 @@ pub fn Session.use_ellipsoid(edit self, shape: Ellipsoid) -> Text {
   claim if fails { identical(self, old self) }
   claim if succeeds {
     identical(self, Session { ..old self, series: Series.new(shape, old @series.order) })
-      and @tells_truly(result, answer.for_settings(@series, @grid, @angles))
+      and @is_settings_reply(result)
   }
 
   if @grid is some(chosen) and not chosen.fits(shape) {
@@ -221,8 +226,7 @@ pub fn Session.use_ellipsoid(edit self, shape: Ellipsoid) -> Text {
 fn Session.use_grid(edit self, wanted: Grid?) -> Text {
   claim fails == (wanted is some(chosen) and not chosen.fits(old @series.ellipsoid))
   claim if succeeds {
-    identical(self, Session { ..old self, grid: wanted })
-      and @tells_truly(result, answer.for_settings(@series, @grid, @angles))
+    identical(self, Session { ..old self, grid: wanted }) and @is_settings_reply(result)
   }
 
   if wanted is some(chosen) and not chosen.fits(@series.ellipsoid) {
@@ -235,7 +239,7 @@ fn Session.use_grid(edit self, wanted: Grid?) -> Text {
 
 fn Session.use_angles(edit self, angles: Angles) -> Text {
   claim identical(self, Session { ..old self, angles })
-  claim @tells_truly(result, answer.for_settings(@series, @grid, @angles))
+  claim @is_settings_reply(result)
 
   @angles = angles
   @summary()
@@ -243,7 +247,7 @@ fn Session.use_angles(edit self, angles: Angles) -> Text {
 
 fn Session.use_order(edit self, order: Order) -> Text {
   claim identical(self, Session { ..old self, series: Series.new(old @series.ellipsoid, order) })
-  claim @tells_truly(result, answer.for_settings(@series, @grid, @angles))
+  claim @is_settings_reply(result)
 
   @series = Series.new(@series.ellipsoid, order)
   @summary()
@@ -251,7 +255,7 @@ fn Session.use_order(edit self, order: Order) -> Text {
 
 fn Session.use_tolerance(edit self, limit: Tolerance) -> Text {
   claim identical(self, Session { ..old self, tolerance: limit })
-  claim @tells_truly(result, answer.for_settings(@series, @grid, @angles))
+  claim @is_settings_reply(result)
 
   @tolerance = limit
   @summary()
@@ -286,7 +290,7 @@ fn Session.raise_order(edit self) -> Text {
 }
 
 pub fn Session.summary(self) -> Text {
-  claim @tells_truly(result, answer.for_settings(@series, @grid, @angles))
+  claim @is_settings_reply(result)
 
   @with_verdict(answer.for_settings(@series, @grid, @angles))
 }
