@@ -4,7 +4,7 @@ import screen_io
 import terminal
 import extra/prompt
 import extra/term_ui
-import ./ellipsoid { Preset }
+import ./ellipsoid { Ellipsoid, Preset }
 import ./session { Refusal, Session }
 
 // Fails with `terminal.NoTerminal`, before it reads or prints anything, if it can't draw the menu.
@@ -55,43 +55,66 @@ fn insert_space(before_cursor: Str) -> term_ui.Completions {
   term_ui.Completions { start: before_cursor.size, candidates: [" "] }
 }
 
-// The menu's last row starts the command for an ellipsoid of the user's own, for them to finish.
+// Opens the menu, and applies what's chosen there.
 fn choose_ellipsoid(edit calculator: Session, edit input: prompt.Input) {
-  // What's typed is matched against the whole of a row, so a row has nothing but names.
-  rows = Preset.all.map(preset => preset.names()) + ["other"]
-  var menu = prompt.Menu.new("Ellipsoid", rows)
-  menu.height = rows.size
+  match ask_for_row(calculator.series.ellipsoid) {
+    none => Console.print(calculator.summary())
+    some(:listed(preset)) => {
+      chosen = calculator.use_ellipsoid(preset.ellipsoid()) catch refusal {
+        report(refusal)
+        return
+      }
 
-  // A typed ellipsoid is named by its numbers, so it never equals a preset.
-  current = Preset.all.find_where(preset => preset.ellipsoid() == calculator.series.ellipsoid)
-  menu.set_cursor(current else rows.size - 1)
-  choice = terminal.prompt(screen => with screen_io.ScreenIo = screen {
-    row = menu.select() catch _ { none }  // Ctrl-C and Ctrl-D close the menu, as Esc does.
-
-    // The numbers go where the menu is drawn, which is a terminal even if an output is redirected.
-    if Preset.all.get(try row) is some(preset) {
-      screen_io.ScreenIo.write("  {preset.numbers()}\n")
+      Console.print(chosen)
     }
-
-    row
-  })
-
-  index = choice else {
-    Console.print(calculator.summary())
-    return
-  }
-
-  if Preset.all.get(index) is some(preset) {
-    chosen = calculator.use_ellipsoid(preset.ellipsoid()) catch refusal {
-      report(refusal)
-      return
+    some(:other) => {
+      io.print_error(
+        "Add the semi-major axis in meters and the flattening, as in 6378137 1/298.257"
+      )
+      input.set_text("ellipsoid ")
     }
-
-    Console.print(chosen)
-  } else {
-    io.print_error("Add the semi-major axis in meters and the flattening, as in 6378137 1/298.257")
-    input.set_text("ellipsoid ")
   }
 }
+
+// A row of the menu. `other` starts the command for an ellipsoid of the user's own.
+type Row = listed(Preset) | other
+
+fn all_rows() -> List<Row> { Preset.all.map(preset => Row.listed(preset)) + [Row.other] }
+
+// What's typed is matched against the whole of a row's label, so it has nothing but names.
+fn Row.label(self) -> Text {
+  match self {
+    :listed(preset) => preset.names()
+    :other => "other"
+  }
+}
+
+// A typed ellipsoid is named by its numbers, so it never equals a preset.
+fn row_of(shape: Ellipsoid) -> Row {
+  preset = Preset.all.first_where(listed => listed.ellipsoid() == shape) else return :other
+  :listed(preset)
+}
+
+fn new_menu(rows: [Row], marked: Row) -> prompt.Menu {
+  var menu = prompt.Menu.new("Ellipsoid", rows.map(row => row.label()))
+  menu.height = rows.size
+  menu.set_cursor(rows.find(marked) else panic("the menu has every row"))
+  menu
+}
+
+// Runs the menu, which opens on the current ellipsoid. Returns none if it's closed with no choice.
+fn ask_for_row(current: Ellipsoid) -> Row? {
+  rows = all_rows()
+  var menu = new_menu(rows, row_of(current))
+  terminal.prompt(screen => with screen_io.ScreenIo = screen {
+    index = menu.select() catch _ { none }  // Ctrl-C and Ctrl-D close the menu, as Esc does.
+    row = rows[index else return none]
+    if row is :listed(preset) { show_numbers(preset) }
+    row
+  })
+}
+
+// The numbers go where the menu is drawn, which is a terminal even if an output is redirected.
+fn show_numbers(preset: Preset) { screen_io.ScreenIo.write("  {preset.numbers()}\n") }
 
 fn report(refusal: Refusal) { io.print_error("refused: {refusal.message}") }
