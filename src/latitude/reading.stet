@@ -121,6 +121,9 @@ fn read_number(text: [u8]) -> (TypedNumber, [u8]) {
 
 // The number that has these digits after its point. Fails if there are none.
 fn with_places(whole: Int, places: [u8]) -> TypedNumber {
+  require whole >= 0
+  claim never panics
+
   kept = places.first_items(fraction_places)
   value = kept.parse_digits(10) else fail Problem.unreadable
   proof places_fit(kept)
