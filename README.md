@@ -1,12 +1,33 @@
 # Meridian arc calculator
 
-Converts between latitude and distance from the equator along a meridian, on any ellipsoid, by
-Bessel's series in the third flattening. Each answer shows the order of the series, a bound on the
-error from cutting it off, and a bound on rounding. The true value is within their sum. It also
-converts between latitude and northing on a map grid's central meridian.
+This program is for surveyors and cartographers who need to convert between a latitude and its
+distance from the equator along a meridian, on any ellipsoid. It also converts between a latitude
+and its northing on a map grid's central meridian.
 
-Build it with `stet build`, and run `tmp/main`. At a terminal it opens with a menu of ellipsoids,
-and Up and Down recall earlier lines. Tab separates as a space does.
+It works by Bessel's series in the third flattening, and every answer says how accurate it is. It
+shows the order of the series, a bound on the error from cutting the series off, and a bound on
+rounding. The true value is within the sum of the two bounds. That accuracy is
+[tested](#whats-only-tested), while many of the rules for reading and answering a line are
+[proved](#whats-proved).
+
+## Running it
+Build it with `stet build`, which writes `tmp/main`. The program reads one command or query from
+each line. This example chooses an ellipsoid, asks for the arc to a latitude, and asks for the
+latitude at a distance in meters.
+
+    $ printf 'ellipsoid clarke1866\n39 13 26.686 N\ndistance 5000000\n' | tmp/main
+    Clarke 1866, order 4: truncation ≤ 0.000003 m everywhere
+    arc 4343172.22133172 m at 39°13'26.6860000"N on Clarke 1866
+      order 4, truncation ≤ 0.0000013 m, rounding ≤ 0.0000032 m
+    latitude 45°08'14.7478512"N (45.13742995867°) at 5000000 m on Clarke 1866
+      order 4, truncation ≤ 4.9e-8" (0.0000015 m), rounding ≤ 1.1e-7" (0.0000032 m)
+
+If a piped line is refused, the reason goes to standard error and the rest are still answered, but
+the exit code is then 1.
+
+If you run `tmp/main` by itself at a terminal, it opens with a menu of ellipsoids. Press Enter for
+WGS 84, and then type at the `>` prompt. Each example below starts from there. This one sets a
+tolerance, and raises the order until the answers meet it.
 
     > ellipsoid grs80
     GRS 80, order 4: truncation ≤ 0.0000029 m everywhere
@@ -31,6 +52,7 @@ and Up and Down recall earlier lines. Tab separates as a space does.
       order 4, truncation ≤ 4.9e-8" (0.0000015 m), rounding ≤ 1.1e-7" (0.0000032 m)
       meets the tolerance of 0.001 m
 
+## Commands
 | Type | To |
 |-|-|
 | `-45.5`, `45 30 15.5 S`, `45:30:15.5` or `45°30'15.5"N` | get the arc to a latitude |
@@ -47,16 +69,13 @@ and Up and Down recall earlier lines. Tab separates as a space does.
 | `raise` | raise the order until the truncation bound meets the tolerance for every query |
 | `help`, `quit` | list the commands, or stop |
 
+At the prompt, Up and Down recall earlier lines, and Tab separates as a space does.
+
 The menu opens on the current ellipsoid, or on `other` if you typed its axis and flattening. Typing
 there keeps the rows whose names have those characters in order, and Enter chooses the marked row
 and shows its axis and flattening. Those numbers aren't searched, so to give your own, choose
 `other`. **Look at the row before you press Enter.** The characters needn't be side by side, so a
 name that isn't listed can still mark a row, as `etrs89` marks Everest.
-
-It also answers piped lines. A refused line is reported on standard error and the rest are still
-answered, but the exit code is then 1.
-
-    printf 'ellipsoid clarke1866\n39 13 26.686 N\n' | tmp/main
 
 The menu and the history stay when only the output is piped. So under `tmp/main | tee log` at a
 terminal, an answer's later lines are pushed to the right on the screen, though the log is right.
@@ -121,57 +140,52 @@ northings hold only on the central meridian.** A point east or west of it has a 
 - "Everywhere", its verdict and `raise` go by the greatest bounds that any query could show.
 
 ## What's proved
-The proofs are about how a line is read and answered. These gaps apply to all of them:
-- **Accuracy is [only tested](#whats-only-tested).** No proof says that a computed arc or northing
-  is right, or that a bound is true.
-- They start from a line's text. Getting each line from the pipe or the terminal, keeping the
-  settings from one line to the next, and printing every reply and refusal are only tested.
-- Reading a number's digits, writing those of a length or a bound, and the wording of a refusal are
-  only tested.
-- They don't rule out a crash or a hang, except where they say so.
+`stet prove` proves everything in this section, for every input. The proofs go from a line's text to
+the reply that it gets. They take the series' values, the bounds, and the reading and writing of
+most digits as given, so **none of them says that an answer is accurate.** Nor do they rule out a
+crash or a hang, except where they say so. The [next section](#whats-only-tested) lists what they
+leave out.
 
 **Latitudes**
-- A latitude is refused if its minutes or seconds are sixty or more, if its total is over ninety
-  degrees, or if a fraction comes before a part that isn't zero, as in `45.5 30`. Otherwise it's
-  accepted, to the nearest 0.0000001", apart from the rule below on packed degrees with a point.
-  Splitting the text into those parts and a direction is only tested.
+- Once a latitude has been split into its parts and a direction, it's refused if its minutes or
+  seconds are sixty or more, if its total is over ninety degrees, or if a fraction comes before a
+  part that isn't zero, as in `45.5 30`. Otherwise it's accepted, to the nearest 0.0000001", apart from
+  the rule below on packed degrees with a point.
 - A packed latitude is read just as its degrees, minutes and seconds are with spaces, or is refused
   for the same reason. That holds for any sign, hemisphere and number of decimal places.
 - While angles are packed, degrees with a point are refused if anything follows them but their mark,
-  blanks and a hemisphere. So without the mark they're never taken as decimal degrees. That
-  `angles packed` leaves every other latitude and number alone is only tested.
-- The latitude in every answer reads back as the same latitude, whether or not angles are packed.
-  That holds for degrees, minutes and seconds, and for decimal degrees with their mark.
+  blanks and a hemisphere. So without the mark they're never taken as decimal degrees.
+- The latitude reader takes the latitude in every answer, just as it's printed, as that same
+  latitude, whether or not angles are packed. That holds for degrees, minutes and seconds, and for
+  decimal degrees with their mark.
 - No text makes the latitude reader crash or hang.
 
 **Ellipsoids and grids**
 - An ellipsoid's flattening is always strictly between zero and one-half. A grid's scale is always
   from 0.9 to 1.1, and its false northing's size is never over twice the semi-major axis.
-- An ellipsoid or a grid that reads properly is refused only if it would break those limits, or if
-  the axis isn't from 1e-15 to 1e15 meters. Which false northings read properly is only tested.
-- An ellipsoid that's accepted has the axis and flattening that were typed. That a name or a menu's
-  row gives the right ellipsoid is only tested.
-- A grid that's accepted has the origin, scale, false northing and unit that were typed. Splitting
-  the line at its commas, the units' sizes, and that the origin follows `angles` are only tested.
+- Once its numbers have been read, an ellipsoid or a grid is refused by its command only if it would
+  break those limits, or if the axis isn't from 1e-15 to 1e15 meters.
+- An ellipsoid that's accepted by its numbers has the axis and flattening that were typed.
+- Once a grid has been split into its parts, it has the origin, scale, false northing and unit that
+  those parts give, if it's accepted.
 
 **Distances**
 - A distance is refused just when it's beyond the pole, as computed at order 50, by more than half
   the rounding bound. Otherwise the search for its latitude ends, and never on the wrong side of
   the equator.
-- The next three assume that computed arcs start at zero, grow with each 0.0000001" north of the
-  equator, and stay within that limit. That assumption is only tested.
+- If computed arcs start at zero, grow with each 0.0000001" north of the equator, and stay within
+  that limit, then three more things hold. The proofs assume that condition.
   - Of any two latitudes, in either hemisphere, the one further north has the greater computed arc.
   - A distance gives the latitude whose computed arc is nearest to it.
-  - Every computed arc is accepted as a distance, and gives back exactly its latitude. That it still
-    does once it's rounded for printing is only tested.
+  - Every computed arc, before it's rounded for printing, is accepted as a distance and gives back
+    exactly its latitude.
 
 **Answers**
 - A line that starts with a digit or a sign is answered for the latitude that it gives under the
   current `angles`. `distance X` and `distance X m` are answered for the number X. Any latitude or
   distance that passes the rules above gets an answer, and only a blank line is ignored.
 - `northing N` is answered for the number N, and shows it. It's refused just when there's no grid,
-  it names another unit, N isn't a number, or N is judged to be past a pole. That judgment, and the
-  latitude that's found, are only tested.
+  it names another unit, N isn't a number, or the program judges N to be past a pole.
 - An answer names the current ellipsoid and order, and shows the arc, northing or latitude that's
   computed with them, and its bounds.
 - On a grid, a northing, a latitude found from one and a reply to a setting all have the current
@@ -185,9 +199,9 @@ The proofs are about how a line is read and answered. These gaps apply to all of
   - "doesn't meet the tolerance" means that truncation alone is over it.
   - "truncation meets the tolerance …, but rounding may exceed it" means that only the sum is over.
 - A reply to a setting is judged in the same way, by its bound for "everywhere" and a rounding bound
-  that it doesn't show. That no query has greater bounds than those is only tested.
-- `raise` goes to the first order, from the current one up, whose bound for "everywhere" meets the
-  tolerance. It's refused only if there's no such order or no tolerance.
+  that it doesn't show.
+- The `raise` command goes to the first order, from the current one up, whose bound for "everywhere"
+  meets the tolerance. It's refused only if there's no such order or no tolerance.
 
 **Settings**
 - A line changes the ellipsoid only if it starts with `ellipsoid`, the order only with `order` or
@@ -197,35 +211,49 @@ The proofs are about how a line is read and answered. These gaps apply to all of
 - `angles packed` and `angles decimal` are always accepted, and set what they name. Any other line
   whose first word is `angles` is refused.
 - While angles are packed, a reply to a setting has the line `angles packed`, after any grid's line
-  and before any verdict. That no other reply has it is only tested.
-
-The rules on when `raise`, an ellipsoid or a grid is refused, and on the order that `raise` picks,
-are proved of the commands themselves. That a typed line reaches its command is only tested, as is
-accepting every valid order and tolerance.
+  and before any verdict.
 
 ## What's only tested
-The truncation bound is derived in src/series.stet, but the series' values and its bounds rest on
-floating-point sines and powers, and aren't proved by machine. These are tested on generated
-ellipsoids, grids, orders and latitudes, up to the ends of their ranges:
+Nothing in this section is proved. `stet test --scripts` runs the tests.
+
+**Accuracy.** The truncation bound is derived in src/series.stet, but the series' values and its
+bounds rest on floating-point sines and powers. These are tested on generated ellipsoids, grids,
+orders and latitudes, up to the ends of their ranges:
 - Printed arcs, northings and latitudes are within their printed bounds of an independent numerical
   integral, for the numbers as typed.
 - After any run of settings, an answer that "meets the tolerance" is that close to the integral.
 - A bound is rounded up when it's shown, and one in seconds or feet covers the one in meters.
-- No query shows a greater truncation bound than "everywhere", so none says "doesn't meet" after a
+- No query has greater bounds than a reply to a setting goes by, so none says "doesn't meet" after a
   successful `raise`.
+- Computed arcs meet the condition that the proofs about distances assume.
 - Printed arcs and northings increase with every 0.0000001" of latitude, with the same settings.
 - A printed arc or northing, typed back in with the same settings, gives exactly its latitude.
 - The origin's northing is exactly the false northing, to the places shown.
 - A pole's true northing is accepted, and one that's past it by the bounds there is refused.
-- A printed `grid` line, typed back in, sets the same grid.
-- A scale with a decimal comma is refused or sets the grid that was meant, unless it's 1.1.
-- No run of commands crashes.
-- The menu searches names alone, and Enter alone there never changes the ellipsoid.
-- Columns that are typed or pasted at the prompt get the reply that they get in a pipe.
 
-The menu, the history and piped input are tested on a simulated machine, and test/run.sh takes the
-built program from pole to pole and back, with and without a grid. It also compares the replies to
-40,000 packed latitudes with those to the same ones with spaces.
+**Reading and wording.** These are tested on examples, and many on generated text too:
+- A number's digits are read correctly, and so are a latitude's parts and direction. Lengths, bounds
+  and refusals are written correctly.
+- A printed latitude still reads back as a line of input, which is put in lower case first.
+- `angles packed` applies to a grid's origin, and leaves all other numbers and forms of latitude
+  alone. Only a reply to a setting has its line, and only while it's on.
+- A grid is split at its commas, the right false northings are refused, and the units have the right
+  sizes. A printed `grid` line, typed back in, sets the same grid.
+- A scale with a decimal comma is refused or sets the grid that was meant, unless it's 1.1.
+- An ellipsoid's name, or its row in the menu, gives the right ellipsoid.
+- A typed `ellipsoid`, `grid` or `raise` line reaches its command, and every valid order and
+  tolerance is accepted.
+- No run of commands crashes.
+
+**Input and output.** These are tested on a simulated machine:
+- Each line is taken from the pipe or the terminal, the settings are kept from one line to the next,
+  and every reply and refusal is printed.
+- The menu searches names alone, and Enter alone there never changes the ellipsoid.
+- The history recalls earlier lines, and columns that are typed or pasted at the prompt get the
+  reply that they get in a pipe.
+
+Finally, test/run.sh takes the built program from pole to pole and back, with and without a grid. It
+also compares the replies to 40,000 packed latitudes with those to the same ones with spaces.
 
 ## What's checked as it runs
 The program stops, and gives no answer, if a bound or a northing isn't finite, or if the search for

@@ -24,6 +24,20 @@ test "piped lines are answered, up to quit" with scenarios {
   })
 }
 
+test "the README's piped example" with scenarios {
+  with_tool(() => {
+    run = run_command("", input: "ellipsoid clarke1866\n39 13 26.686 N\ndistance 5000000\n")
+    expect run.exit_code == 0 and run.stdout == """
+      Clarke 1866, order 4: truncation ≤ 0.000003 m everywhere
+      arc 4343172.22133172 m at 39°13'26.6860000"N on Clarke 1866
+        order 4, truncation ≤ 0.0000013 m, rounding ≤ 0.0000032 m
+      latitude 45°08'14.7478512"N (45.13742995867°) at 5000000 m on Clarke 1866
+        order 4, truncation ≤ 4.9e-8" (0.0000015 m), rounding ≤ 1.1e-7" (0.0000032 m)
+
+      """
+  })
+}
+
 test "a piped answer comes with its verdict" with scenarios {
   with_tool(() => {
     expect run_command("", input: "tolerance 1e-6\n45\n").stdout
